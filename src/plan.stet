@@ -1,0 +1,77 @@
+// One field party's travel plan: who goes, on what, where to and in what weather.
+import json { Json }
+import time
+import unicode
+import ./units { Celsius, Consumption, Count, Name, PositiveCount, PositiveQuantity, Quantity }
+import ./units { SkillCounts }
+
+pub data Plan {
+  camp: Name,  // Where the route starts and ends.
+  departure: Moment,
+  people: People,
+  snowmobiles: Snowmobiles,
+  route: Route,
+} where route.last() is some(leg) and leg.to == camp, "the route's last leg has to end at the camp"
+
+// Someone who was listed twice would count as two trained people.
+pub type People = List<Person>
+  where not it.is_empty() and are_distinct(it.map(person => person.name)),
+    "needs at least one person, and a different name for each"
+
+pub type Snowmobiles = List<Snowmobile>
+  where not it.is_empty() and are_distinct(it.map(snowmobile => snowmobile.name)),
+    "needs at least one snowmobile, and a different name for each"
+
+pub type Route = List<Leg> where not it.is_empty(), "needs at least one leg"
+
+pub data Person { name: Name, training: List<Training> = [] }
+
+// Training with no date doesn't expire.
+pub data Training { skill: Name, valid_through: time.Date? = none }
+
+pub data Snowmobile {
+  name: Name,
+  seats: PositiveCount,            // This includes the driver's.
+  tank_litres: Quantity,           // What's in the tank at departure.
+  litres_per_100_km: Consumption,  // With every seat taken and the sled in tow.
+  max_tow_kg: Quantity,
+  sled: Sled = Sled { loaded_kg: 0 },
+}
+
+pub data Sled {
+  loaded_kg: Quantity,
+  fuel_litres: Quantity = 0,
+  food_kg: Quantity = 0,
+  stove_litres: Quantity = 0,
+  stoves: Count = 0,
+  berths: Count = 0,  // A berth is a place in a tent, with a sleeping bag.
+}
+
+// The drive to a waypoint, and the stop there.
+pub data Leg {
+  to: Name,
+  km: PositiveQuantity,
+  drive_minutes: PositiveCount,
+  stop_minutes: Count = 0,
+  skills: SkillCounts = Map(),
+  forecast: Forecast? = none,
+}
+
+// The worst weather that's expected on a leg between two times.
+pub data Forecast {
+  issued: Moment,
+  valid_from: Moment,
+  valid_until: Moment,
+  wind_m_s: Quantity,
+  visibility_km: Quantity,
+  temperature_c: Celsius,
+}
+
+pub Plan is Json
+
+// Reads a plan from JSON. An unknown field is refused, since it may be a misspelled requirement.
+pub fn Plan.from_json(source: [u8]) -> Plan { json.decode_strict<Plan>(source) }
+
+fn are_distinct(names: [Name]) -> Bool {
+  Set.of(names.map(name => unicode.name_key(name))).size == names.size
+}

@@ -1,0 +1,35 @@
+import ./samples { at, plan_json, radar_trip }
+
+// Returns why the sample plan is refused once `before` is replaced by `after`.
+fn refusal(before: Str, after: Str) -> Text {
+  _ = Plan.from_json(plan_json.replace(before, after)) catch e { return "{e}" }
+  "accepted"
+}
+
+test "a plan is read exactly" {
+  plan = radar_trip()
+  expect plan.departure == at("10:00")
+  expect plan.snowmobiles[1].litres_per_100_km == 25
+  expect plan.route[1].forecast?.wind_m_s == 9.5
+  expect plan.route[2].stop_minutes == 0
+}
+
+test "a plan that makes no sense is refused" {
+  expect refusal(`"Chen"`, `" AVIAJA"`)
+    == `"people": needs at least one person, and a different name for each`
+  expect refusal(`"Blue"`, `"Red"`)
+    == `"snowmobiles": needs at least one snowmobile, and a different name for each`
+  expect refusal(`"to": "Camp"`, `"to": "Summit"`) == `the route's last leg has to end at the camp`
+  expect refusal(`"km": 25`, `"km": 0`) == `"route[0].km": must be more than 0 and at most 10000`
+  expect refusal(`"food_kg": 7`, `"food_kg": -7`)
+    == `"snowmobiles[0].sled.food_kg": must be 0 to 10000`
+  expect refusal(`"food_kg": 7`, `"food_kg": 6.9999`)
+    == `"snowmobiles[0].sled.food_kg": must have at most 3 digits after the point`
+}
+
+test "a requirement can't be lost by misspelling or repeating it" {
+  expect refusal(`"skills"`, `"skils"`)
+    == `"route[1]": line 49: skils isn't allowed here. Did you mean skills?`
+  expect refusal(`rescue": 2`, `rescue": 2, "crevasse rescue": 0`)
+    == `"route[1].skills.*, line 49": appears twice`
+}
