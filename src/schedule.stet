@@ -4,7 +4,8 @@ import ./plan { Leg, Plan }
 pub data Window { from: Moment, until: Moment }
 
 // One leg, from when the party sets out on it until its stop at the waypoint is over.
-pub data Stage { window: Window, metres_from_start: Int }
+// The totals are those at its end.
+pub data Stage { window: Window, minutes_from_start: Int, metres_from_start: Int }
 
 pub data Schedule {
   reviewed: Moment,
@@ -21,7 +22,7 @@ pub fn Schedule.new(plan: Plan, now: Moment) -> Schedule {
     minutes += leg.drive_minutes + leg.stop_minutes
     metres += leg.km.units
     window = Window { from, until: departure + minutes * 1m }
-    stages.push(Stage { window, metres_from_start: metres })
+    stages.push(Stage { window, minutes_from_start: minutes, metres_from_start: metres })
   }
 
   Schedule { reviewed: now, departure, stages }
