@@ -29,6 +29,10 @@ pub data Person { name: Name, training: List<Training> = [] }
 // Training with no date doesn't expire.
 pub data Training { skill: Name, valid_through: time.Date? = none }
 
+pub fn Person.is_trained(self, skill: Str, on: time.Date) -> Bool {
+  @training.any(course => course.skill == skill and on <= (course.valid_through else on))
+}
+
 pub data Snowmobile {
   name: Name,
   seats: PositiveCount,            // This includes the driver's.

@@ -1,0 +1,27 @@
+// What the review found in one scenario.
+import ./amount { Amount }
+import ./weather { Hazard }
+
+// Legs and snowmobiles are named by their positions in the plan, from 0.
+pub type Scenario =
+  | whole_trip  // the seats, drivers, skills, loads and fuel of the ordinary trip
+  | leg(Size)   // the weather and skills for one leg of it
+
+pub type Action = travel
+
+pub data Obstacle { leg: Size, hazards: List<Hazard> }
+
+// Something that the party could do, and what that takes.
+pub data Response {
+  action: Action,
+  amounts: List<Amount>,
+  obstacle: Obstacle? = none,  // The first leg on the way that can't be traveled.
+}
+
+pub fn Response.works(self) -> Bool {
+  @obstacle is none and @amounts.all(amount => amount.is_enough())
+}
+
+pub data Finding { scenario: Scenario, responses: List<Response> }
+
+pub fn Finding.passes(self) -> Bool { @responses.any(response => response.works()) }
