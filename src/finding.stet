@@ -5,9 +5,15 @@ import ./weather { Hazard }
 // Legs and snowmobiles are named by their positions in the plan, from 0.
 pub type Scenario =
   | whole_trip  // the seats, drivers, skills, loads and fuel of the ordinary trip
-  | leg(Size)   // the weather and skills for one leg of it
+  | leg(Size)  // the weather and skills for one leg of it
+  | loss(leg: Size, snowmobile: Size)  // a snowmobile and its sled are lost
 
-pub type Action = travel
+pub table Action | description: Str {
+  travel         | "travel as planned"
+  turn_back      | "turn back"
+  go_on          | "go on to camp"
+  shelter        | "shelter"
+}
 
 pub data Obstacle { leg: Size, hazards: List<Hazard> }
 
@@ -22,6 +28,10 @@ pub fn Response.works(self) -> Bool {
   @obstacle is none and @amounts.all(amount => amount.is_enough())
 }
 
-pub data Finding { scenario: Scenario, responses: List<Response> }
+pub data Finding {
+  scenario: Scenario,
+  responses: List<Response>,  // Any one that works is enough.
+  reserve_days: Int? = none,  // The whole days of food and stove fuel left, in an emergency.
+}
 
 pub fn Finding.passes(self) -> Bool { @responses.any(response => response.works()) }

@@ -6,6 +6,7 @@ import ./fuel
 import ./plan { Plan, Snowmobile }
 import ./policy { Policy }
 import ./schedule { Schedule, Window }
+import ./shelter { Shelter }
 import ./units { SkillCounts }
 import ./weather
 
@@ -23,6 +24,10 @@ pub fn Trip.new(policy: Policy, plan: Plan, now: Moment) -> Trip {
 pub fn Trip.scenarios(self) -> List<Scenario> {
   var all: List<Scenario> = [:whole_trip]
   for leg in 0..@plan.route.size { all.push(:leg(leg)) }
+  for leg in 0..@plan.route.size {
+    for snowmobile in 0..@plan.snowmobiles.size { all.push(:loss(leg, snowmobile)) }
+  }
+
   all
 }
 
@@ -31,12 +36,13 @@ pub fn Trip.examine(self, scenario: Scenario) -> Finding {
   match scenario {
     :whole_trip => @whole_trip()
     :leg(leg) => @planned_leg(leg)
+    :loss(leg, snowmobile) => @loss(leg, snowmobile)
   }
 }
 
 fn Trip.whole_trip(self) -> Finding {
   metres = @schedule.last_stage().metres_from_start
-  amounts = @transport(@plan.snowmobiles, metres)
+  amounts = @transport(@plan.snowmobiles, metres, poured_away: 0)
     + @plan.snowmobiles.map(towing)
     + @skills(@policy.party_skills)
   Finding { scenario: :whole_trip, responses: [Response { action: :travel, amounts }] }
@@ -52,12 +58,44 @@ fn Trip.planned_leg(self, leg: Size) -> Finding {
   Finding { scenario: :leg(leg), responses: [travel] }
 }
 
+// The loss comes as the leg's stop ends, when the most fuel and food have been used and the way
+// back is longest. A party that can cope with that can cope with a loss anywhere on the leg.
+fn Trip.loss(self, leg: Size, lost: Size) -> Finding {
+  stage = @schedule.stages[leg]
+  survivors = @plan.snowmobiles[..lost] + @plan.snowmobiles[lost + 1..]
+  poured_away = fuel.top_up(@plan.snowmobiles[lost], stage.metres_from_start)
+  turn_back = Response {
+    action: :turn_back,
+    amounts: @transport(survivors, 2 * stage.metres_from_start, poured_away),
+    obstacle: @obstacle_behind(leg),
+  }
+
+  go_on = Response {
+    action: :go_on,
+    amounts: @transport(survivors, @schedule.last_stage().metres_from_start, poured_away),
+    obstacle: @obstacle_ahead(leg),
+  }
+
+  shelter = @shelter(survivors, leg, @policy.reserves.rescue_days)
+
+  Finding {
+    scenario: :loss(leg, lost),
+    responses: [turn_back, go_on, Response { action: :shelter, amounts: shelter.amounts }],
+    reserve_days: shelter.reserve_days,
+  }
+}
+
+fn Trip.shelter(self, snowmobiles: [Snowmobile], leg: Size, days: Int) -> Shelter {
+  minutes_out = @schedule.stages[leg].minutes_from_start
+  Shelter(snowmobiles, @plan.people.size, @policy.reserves, minutes_out, days)
+}
+
 // What it takes to carry everyone on `snowmobiles` for `metres` from the start, with fuel to spare.
-fn Trip.transport(self, snowmobiles: [Snowmobile], metres: Int) -> List<Amount> {
+fn Trip.transport(self, snowmobiles: [Snowmobile], metres: Int, poured_away: Int) -> List<Amount> {
   [
     Amount { resource: :seats, have: snowmobiles.sum(each => each.seats), need: @plan.people.size },
     Amount { resource: :drivers, have: @trained_in(@policy.driver_skill), need: snowmobiles.size },
-    fuel.for_journey(snowmobiles, metres + @policy.reserves.range_km.units),
+    fuel.for_journey(snowmobiles, metres + @policy.reserves.range_km.units, poured_away),
   ]
 }
 
@@ -77,6 +115,28 @@ fn Trip.skills(self, required: SkillCounts) -> List<Amount> {
 fn Trip.trained_in(self, skill: Str) -> Int {
   due_back = time.date(@schedule.last_stage().window.until)
   @plan.people.count(person => person.is_trained(skill, due_back))
+}
+
+// A party that goes on keeps to its schedule. That includes the rest of the leg that it's on.
+fn Trip.obstacle_ahead(self, from_leg: Size) -> Obstacle? {
+  for leg in from_leg..@plan.route.size {
+    if @obstacle(leg, @schedule.stages[leg].window) is some(obstacle) { return obstacle }
+  }
+
+  none
+}
+
+// A party that turns back doesn't stop. It could turn at any time, so each forecast has to hold
+// from when the party first sets out on that leg until the latest that it could be back across it.
+fn Trip.obstacle_behind(self, from_leg: Size) -> Obstacle? {
+  var until = @schedule.stages[from_leg].window.until
+  for leg in reverse 0..from_leg + 1 {
+    until += @plan.route[leg].drive_minutes * 1m
+    window = Window { from: @schedule.stages[leg].window.from, until }
+    if @obstacle(leg, window) is some(obstacle) { return obstacle }
+  }
+
+  none
 }
 
 fn Trip.obstacle(self, leg: Size, window: Window) -> Obstacle? {

@@ -1,4 +1,6 @@
 import ./amount { Resource }
+import ./finding { Action }
+import ./plan { Sled }
 import ./samples { at, camp_policy, radar_trip }
 
 fn examine(plan: Plan, scenario: Scenario) -> Finding {
@@ -10,6 +12,18 @@ fn Response.missing(self) -> List<(Resource, Int)> {
     .filter(amount => not amount.is_enough())
     .map(amount => (amount.resource, amount.missing()))
 }
+
+fn Finding.ways_out(self) -> List<Action> {
+  @responses.filter(response => response.works()).map(response => response.action)
+}
+
+fn Plan.end_forecast(edit self, leg: Size, until: Moment) {
+  edit forecast = @route[leg].forecast else panic("each leg of the sample has a forecast")
+  forecast.valid_until = until
+}
+
+const red = 0
+const blue = 1
 
 test "the sample plan passes every scenario" {
   trip = Trip(camp_policy(), radar_trip(), at("08:00"))
@@ -53,4 +67,67 @@ test "a leg without a forecast doesn't pass" {
   finding = examine(plan, :leg(1))
   expect not finding.passes()
   expect finding.responses[0].obstacle == Obstacle { leg: 1, hazards: [:no_forecast] }
+}
+
+test "a return needs a seat for each person" {
+  expect examine(radar_trip(), :loss(0, blue)).ways_out() == [:turn_back, :go_on, :shelter]
+
+  without_red = examine(radar_trip(), :loss(0, red))
+  expect without_red.ways_out() == [:shelter]
+  expect without_red.responses[0].missing() == [(:seats, 1)]
+  expect without_red.responses[1].missing() == [(:seats, 1)]
+}
+
+test "nothing on the lost sled counts" {
+  var plan = radar_trip()
+  plan.snowmobiles[blue].sled = Sled { loaded_kg: 0 }
+  plan.snowmobiles[red].sled = Sled {
+    loaded_kg: 300,
+    fuel_litres: 99,
+    food_kg: 99,
+    stove_litres: 99,
+    stoves: 9,
+    berths: 9,
+  }
+
+  finding = examine(plan, :loss(1, red))
+  expect not finding.passes()
+  expect finding.reserve_days == 0
+  expect finding.responses[0].missing() == [(:seats, 1), (:fuel, 2500)]
+  expect finding.responses[2].missing()
+    == [(:berths, 3), (:stoves, 1), (:food, 5350), (:stove_fuel, 1672)]
+}
+
+test "the lost snowmobile's top-ups came from the cans that are left" {
+  var plan = radar_trip()
+  plan.snowmobiles[blue].tank_litres = 0  // It has burned 13.75 litres by the radar.
+  plan.snowmobiles[blue].sled.fuel_litres = 99
+  finding = examine(plan, :loss(1, blue))
+
+  // Red takes 9 of its 20 litres in cans to turn back, or 6 to go on.
+  expect finding.responses[0].missing() == [(:fuel, 2750)]
+  expect finding.ways_out() == [:go_on, :shelter]
+}
+
+test "the way back needs forecasts that last until the party has crossed each leg again" {
+  var plan = radar_trip()
+  plan.end_forecast(0, at("18:15"))  // It leaves the radar at 15:30, and drives for 165 minutes.
+  expect examine(plan, :loss(1, blue)).ways_out() == [:turn_back, :go_on, :shelter]
+
+  plan.end_forecast(0, at("18:14"))
+  finding = examine(plan, :loss(1, blue))
+  expect finding.ways_out() == [:go_on, :shelter]
+  expect finding.responses[0].obstacle == Obstacle { leg: 0, hazards: [:not_covered] }
+}
+
+test "the way on needs a forecast for each leg ahead" {
+  var plan = radar_trip()
+  plan.route[2].forecast = none
+  expect examine(plan, :loss(0, blue)).ways_out() == [:turn_back, :shelter]
+}
+
+test "a lone snowmobile can't pass, even on the leg into camp" {
+  var plan = radar_trip()
+  plan.snowmobiles.truncate(1)
+  expect not examine(plan, :loss(each(0, 1, 2), red)).passes()
 }
