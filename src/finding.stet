@@ -7,6 +7,7 @@ pub type Scenario =
   | whole_trip  // the seats, drivers, skills, loads and fuel of the ordinary trip
   | leg(Size)  // the weather and skills for one leg of it
   | loss(leg: Size, snowmobile: Size)  // a snowmobile and its sled are lost
+  | storm(leg: Size)  // nobody can travel
 
 pub table Action | description: Str {
   travel         | "travel as planned"

@@ -28,6 +28,7 @@ pub fn Trip.scenarios(self) -> List<Scenario> {
     for snowmobile in 0..@plan.snowmobiles.size { all.push(:loss(leg, snowmobile)) }
   }
 
+  for leg in 0..@plan.route.size { all.push(:storm(leg)) }
   all
 }
 
@@ -37,6 +38,7 @@ pub fn Trip.examine(self, scenario: Scenario) -> Finding {
     :whole_trip => @whole_trip()
     :leg(leg) => @planned_leg(leg)
     :loss(leg, snowmobile) => @loss(leg, snowmobile)
+    :storm(leg) => @storm(leg)
   }
 }
 
@@ -81,6 +83,15 @@ fn Trip.loss(self, leg: Size, lost: Size) -> Finding {
   Finding {
     scenario: :loss(leg, lost),
     responses: [turn_back, go_on, Response { action: :shelter, amounts: shelter.amounts }],
+    reserve_days: shelter.reserve_days,
+  }
+}
+
+fn Trip.storm(self, leg: Size) -> Finding {
+  shelter = @shelter(@plan.snowmobiles, leg, @policy.reserves.storm_days)
+  Finding {
+    scenario: :storm(leg),
+    responses: [Response { action: :shelter, amounts: shelter.amounts }],
     reserve_days: shelter.reserve_days,
   }
 }

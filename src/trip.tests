@@ -131,3 +131,15 @@ test "a lone snowmobile can't pass, even on the leg into camp" {
   plan.snowmobiles.truncate(1)
   expect not examine(plan, :loss(each(0, 1, 2), red)).passes()
 }
+
+test "a storm has to be waited out on what's left in all the sleds" {
+  var plan = radar_trip()
+  plan.snowmobiles[red].sled.food_kg = 0.5  // That makes food for three days and three hours.
+  expect examine(plan, :storm(0)).passes()
+  expect examine(plan, :storm(0)).reserve_days == 3
+
+  later = examine(plan, :storm(1))
+  expect not later.passes()
+  expect later.reserve_days == 2
+  expect later.responses[0].missing() == [(:food, 250)]
+}
