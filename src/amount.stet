@@ -12,8 +12,33 @@ pub type Resource =
   | food
   | stove_fuel
 
-pub data Amount { resource: Resource, have: Int, need: Int }
+fn Resource.is_used_up(self) -> Bool {
+  match self {
+    :fuel | :food | :stove_fuel => true
+    :seats | :drivers | :skill(_) | :towing(_) | :berths | :stoves => false
+  }
+}
+
+pub data Amount { resource: Resource, have: Size, need: Size }
 
 pub fn Amount.is_enough(self) -> Bool { @have >= @need }
 
 pub fn Amount.missing(self) -> Int { max(@need - @have, 0) }
+
+// The coverage of something that can't run short.
+pub const ample = Int.max_value()
+
+// Returns the percentage of the need that's met, rounded down. A seat each is as good as two, so
+// what isn't used up is ample as soon as there's enough.
+pub fn Amount.coverage(self) -> Int {
+  claim (result >= 100) == (@have >= @need)
+
+  if @need == 0 or (@is_enough() and not @resource.is_used_up()) { return ample }
+  @have * 100 / @need
+}
+
+expect Amount { resource: :fuel, have: 9999, need: 10_000 }.coverage() == 99
+expect Amount { resource: :food, have: 3000, need: 2000 }.coverage() == 150
+expect Amount { resource: :food, have: 0, need: 0 }.coverage() == ample
+expect Amount { resource: :seats, have: 3, need: 3 }.coverage() == ample
+expect Amount { resource: :seats, have: 2, need: 3 }.coverage() == 66

@@ -1,5 +1,5 @@
 // What the review found in one scenario.
-import ./amount { Amount }
+import ./amount { Amount, ample }
 import ./weather { Hazard }
 
 // Legs and snowmobiles are named by their positions in the plan, from 0.
@@ -29,6 +29,14 @@ pub fn Response.works(self) -> Bool {
   @obstacle is none and @amounts.all(amount => amount.is_enough())
 }
 
+// Returns the coverage of its scarcest resource, or 0 if the way is blocked.
+pub fn Response.coverage(self) -> Int {
+  claim (result >= 100) == @works()
+
+  if @obstacle is not none { return 0 }
+  @amounts.map(amount => amount.coverage()).min() else ample
+}
+
 pub data Finding {
   scenario: Scenario,
   responses: List<Response>,  // Any one that works is enough.
@@ -36,3 +44,10 @@ pub data Finding {
 }
 
 pub fn Finding.passes(self) -> Bool { @responses.any(response => response.works()) }
+
+// Returns the coverage of its best response.
+pub fn Finding.coverage(self) -> Int {
+  claim (result >= 100) == @passes()
+
+  @responses.map(response => response.coverage()).max() else 0
+}

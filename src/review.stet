@@ -1,0 +1,28 @@
+// The library's entry point: reviews a plan against the camp's policy.
+import ./finding { Finding }
+import ./plan { Plan }
+import ./policy { Policy }
+import ./trip { Trip }
+
+pub type Review {
+  pub readonly trip: Trip,
+  pub readonly findings: List<Finding>,  // The ordinary trip, then the losses, then the storms.
+}
+
+// Tests every scenario. `now` is the time of the review, which decides if a forecast is current.
+pub fn Review.new(policy: Policy, plan: Plan, now: Moment) -> Review {
+  trip = Trip(policy, plan, now)
+  findings = trip.scenarios().map(scenario => trip.examine(scenario))
+  Review { trip, findings }
+}
+
+pub fn Review.meets_policy(self) -> Bool { @findings.all(finding => finding.passes()) }
+
+// Returns the finding with the least coverage, or the first of those that tie.
+pub fn Review.weakest(self) -> Finding {
+  claim @findings.has(result)
+  claim every finding in @findings { result.coverage() <= finding.coverage() }
+  claim result.passes() == @meets_policy()
+
+  @findings.min_by(finding => finding.coverage()) else panic("the ordinary trip is always tested")
+}
