@@ -19,4 +19,4 @@
    each leg all pass. None is skipped.
 6. No trip or return passes unless every snowmobile on it has the fuel to reach camp.
 7. The weakest point of a plan that fails is a scenario that fails, and what's reported missing is
-   enough to put it right.
+   enough to put right all but the weather.

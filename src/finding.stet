@@ -9,6 +9,10 @@ pub type Scenario =
   | loss(leg: Size, snowmobile: Size)  // a snowmobile and its sled are lost
   | storm(leg: Size)  // nobody can travel
 
+pub fn Scenario.lost_snowmobile(self) -> Size? {
+  if self is :loss(_, snowmobile) { snowmobile } else { none }
+}
+
 pub table Action | description: Str {
   travel         | "travel as planned"
   turn_back      | "turn back"
@@ -50,4 +54,11 @@ pub fn Finding.coverage(self) -> Int {
   claim (result >= 100) == @passes()
 
   @responses.map(response => response.coverage()).max() else 0
+}
+
+// Returns the response that's nearest to working. One that the weather allows comes first, since
+// supplies can't mend the others.
+pub fn Finding.best_response(self) -> Response {
+  @responses.max_by(response => (response.obstacle is none, response.coverage()))
+    else panic("every scenario has a response")
 }

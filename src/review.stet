@@ -1,4 +1,5 @@
 // The library's entry point: reviews a plan against the camp's policy.
+import ./amount { Resource }
 import ./finding { Finding }
 import ./plan { Plan }
 import ./policy { Policy }
@@ -25,4 +26,22 @@ pub fn Review.weakest(self) -> Finding {
   claim result.passes() == @meets_policy()
 
   @findings.min_by(finding => finding.coverage()) else panic("the ordinary trip is always tested")
+}
+
+// More of a resource that the party needs. If it's needed once snowmobile `without` is lost, it has
+// to be carried by another.
+pub data Shortfall { without: Size?, resource: Resource, missing: Int }
+
+// Returns what to add so that every scenario's best response has enough. That leaves the weather.
+pub fn Review.shortfalls(self) -> List<Shortfall> {
+  var largest = Map<(Size?, Resource), Int>()
+  for finding in @findings {
+    for amount in finding.best_response().amounts {
+      if amount.is_enough() { continue }
+      edit missing = largest.get_or_insert((finding.scenario.lost_snowmobile(), amount.resource), 0)
+      missing = max(missing, amount.missing())
+    }
+  }
+
+  largest.map(((without, resource), missing) => Shortfall { without, resource, missing })
 }

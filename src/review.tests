@@ -31,3 +31,30 @@ test "one loss that can't be survived fails the plan" {
   expect not review(plan).meets_policy()
   expect review(plan).weakest().scenario == :loss(0, 0)
 }
+
+test "a plan that passes lacks nothing, though it couldn't return without Red" {
+  expect review(radar_trip()).shortfalls() == []
+}
+
+test "each shortfall is the largest on any leg, for the response that's nearest to working" {
+  var plan = radar_trip()
+  plan.people[2].training = []
+
+  // Without Red, it's nearer to sheltering than to a seat each.
+  plan.snowmobiles[1].sled.food_kg = 4
+  plan.snowmobiles[0].sled.berths = 0  // Without Blue, it's nearer to the fuel than to the berths.
+  plan.snowmobiles[0].sled.fuel_litres = 4
+  expect review(plan).shortfalls() == [
+    Shortfall { without: none, resource: :skill("crevasse rescue"), missing: 1 },
+    Shortfall { without: 0, resource: :food, missing: 1600 },
+    Shortfall { without: 1, resource: :fuel, missing: 2000 },
+  ]
+}
+
+test "if the weather blocks both ways home, it's shelter that's missing" {
+  var plan = radar_trip()
+  plan.route[0].forecast = none
+  plan.route[2].forecast = none
+  plan.snowmobiles[0].sled.stoves = 0
+  expect review(plan).shortfalls() == [Shortfall { without: 1, resource: :stoves, missing: 1 }]
+}
