@@ -1,0 +1,136 @@
+// Puts a review into words for the camp's manager.
+import printf
+import time
+import ./amount { Amount, Resource }
+import ./finding { Finding, Obstacle, Response, Scenario }
+import ./plan { Plan }
+import ./review { Review, Shortfall }
+import ./units { Thousandths }
+
+// Gives the verdict, the weakest point, what's missing, and the scenarios that fail or all of them.
+pub fn render(review: Review, lists_all: Bool = false) -> Text {
+  plan = review.trip.plan
+  lines = verdict(review)
+    + weakest_point(review)
+    + section("Missing", review.shortfalls().map(each => shortfall_line(plan, each)))
+    + section(
+      if lists_all { "All scenarios" } else { "Failed scenarios" },
+      review.findings
+        .filter(finding => lists_all or not finding.passes())
+        .flat_map(finding => finding_lines(plan, finding)),
+    )
+
+  // A name with a line break in it could otherwise forge a line of the report.
+  lines.map(line => printf.replace_control_chars(line) + "\n").join("")
+}
+
+fn verdict(review: Review) -> List<Text> {
+  schedule = review.trip.schedule
+  tested = review.findings.size
+  failed = review.findings.count(finding => not finding.passes())
+  overdue = if schedule.departure > review.trip.plan.departure {
+    " (later than planned)"
+  } else {
+    ""
+  }
+
+  due_back = schedule.last_stage().window.until
+  [
+    if review.meets_policy() {
+      "PASS: the plan meets camp policy in all {tested} scenarios."
+    } else {
+      "FAIL: the plan breaks camp policy in {failed} of {tested} scenarios."
+    },
+    "Leaves {clock_time(schedule.departure)}{overdue}, due back {clock_time(due_back)}.",
+  ]
+}
+
+fn clock_time(moment: Moment) -> Text {
+  clock = time.time_of_day(moment)
+  "{time.date(moment)} {clock.hour.zero_pad(2)}:{clock.minute.zero_pad(2)} UTC"
+}
+
+fn weakest_point(review: Review) -> List<Text> {
+  weakest = review.weakest()
+  var lines = finding_lines(review.trip.plan, weakest)
+  if weakest.passes() {
+    scarcest = weakest.best_response().amounts.min_by(amount => amount.coverage())
+      else panic("the weakest point of a plan that passes uses some supply")
+    lines.push("  least to spare: {balance(scarcest)}, {scarcest.coverage()}% of the need")
+  }
+
+  section("Weakest point", lines)
+}
+
+fn section(title: Str, lines: [Text]) -> List<Text> {
+  if lines.is_empty() { [] } else { ["", "{title}:"] + lines.map(line => "  {line}") }
+}
+
+fn shortfall_line(plan: Plan, shortfall: Shortfall) -> Text {
+  what = "{label(shortfall.resource)}: {measure(shortfall.resource, shortfall.missing)} more"
+  lost = shortfall.without else return what
+  "{what}, not on {plan.snowmobiles[lost].name} or its sled"
+}
+
+fn finding_lines(plan: Plan, finding: Finding) -> List<Text> {
+  var heading =
+    "{title(plan, finding.scenario)}: {if finding.passes() { "passes" } else { "FAILS" }}"
+  if finding.reserve_days is some(days) {
+    heading.add(", with supplies for {days.with_noun("day", "days")}")
+  }
+
+  [heading] + finding.responses.map(each => "  {each.action.description}: {outcome(each)}")
+}
+
+fn title(plan: Plan, scenario: Scenario) -> Text {
+  match scenario {
+    :whole_trip => "Ordinary trip"
+    :leg(leg) => "Ordinary trip on {leg_name(plan, leg)}"
+    :loss(leg, lost) => "Loss of {plan.snowmobiles[lost].name} on {leg_name(plan, leg)}"
+    :storm(leg) => "Storm on {leg_name(plan, leg)}"
+  }
+}
+
+fn leg_name(plan: Plan, leg: Size) -> Text {
+  from = if leg == 0 { plan.camp } else { plan.route[leg - 1].to }
+  "leg {leg + 1} ({from} to {plan.route[leg].to})"
+}
+
+fn outcome(response: Response) -> Text {
+  if response.works() { return "yes" }
+  var reasons = response.amounts.filter(amount => not amount.is_enough()).map(balance)
+  if response.obstacle is some(obstacle) { reasons.push(obstacle_text(obstacle)) }
+  "no; {reasons.join("; ")}"
+}
+
+fn obstacle_text(obstacle: Obstacle) -> Text {
+  "leg {obstacle.leg + 1}: {obstacle.hazards.map(hazard => hazard.description).join(", ")}"
+}
+
+fn balance(amount: Amount) -> Text {
+  resource = amount.resource
+  "{label(resource)} (has {measure(resource, amount.have)}, needs {measure(resource, amount.need)})"
+}
+
+fn label(resource: Resource) -> Text {
+  match resource {
+    :seats => "seats"
+    :drivers => "drivers"
+    :skill(skill) => "people trained in {skill}"
+    :towing(snowmobile) => "towing capacity of {snowmobile}"
+    :fuel => "fuel"
+    :berths => "berths"
+    :stoves => "stoves"
+    :food => "food"
+    :stove_fuel => "stove fuel"
+  }
+}
+
+fn measure(resource: Resource, count: Int) -> Text {
+  thousandths = Thousandths.units(count).text().without_trailing_zeros()
+  match resource {
+    :fuel | :stove_fuel => "{thousandths} L"
+    :food | :towing(_) => "{thousandths} kg"
+    :seats | :drivers | :skill(_) | :berths | :stoves => "{count}"
+  }
+}
