@@ -33,6 +33,10 @@ pub fn Response.works(self) -> Bool {
   @obstacle is none and @amounts.all(amount => amount.is_enough())
 }
 
+pub fn Response.shortages(self) -> List<Amount> {
+  @amounts.filter(amount => not amount.is_enough())
+}
+
 // Returns the coverage of its scarcest resource, or 0 if the way is blocked.
 pub fn Response.coverage(self) -> Int {
   claim (result >= 100) == @works()
@@ -57,8 +61,8 @@ pub fn Finding.coverage(self) -> Int {
 }
 
 // Returns the response that's nearest to working. One that the weather allows comes first, since
-// supplies can't mend the others.
+// supplies can't mend the others, and then one that's short of the fewest things.
 pub fn Finding.best_response(self) -> Response {
-  @responses.max_by(response => (response.obstacle is none, response.coverage()))
+  @responses.max_by(each => (each.obstacle is none, -each.shortages().size, each.coverage()))
     else panic("every scenario has a response")
 }

@@ -98,7 +98,7 @@ fn leg_name(plan: Plan, leg: Size) -> Text {
 
 fn outcome(response: Response) -> Text {
   if response.works() { return "yes" }
-  var reasons = response.amounts.filter(amount => not amount.is_enough()).map(balance)
+  var reasons = response.shortages().map(balance)
   if response.obstacle is some(obstacle) { reasons.push(obstacle_text(obstacle)) }
   "no; {reasons.join("; ")}"
 }

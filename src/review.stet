@@ -36,8 +36,7 @@ pub data Shortfall { without: Size?, resource: Resource, missing: Int }
 pub fn Review.shortfalls(self) -> List<Shortfall> {
   var largest = Map<(Size?, Resource), Int>()
   for finding in @findings {
-    for amount in finding.best_response().amounts {
-      if amount.is_enough() { continue }
+    for amount in finding.best_response().shortages() {
       edit missing = largest.get_or_insert((finding.scenario.lost_snowmobile(), amount.resource), 0)
       missing = max(missing, amount.missing())
     }

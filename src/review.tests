@@ -58,3 +58,9 @@ test "if the weather blocks both ways home, it's shelter that's missing" {
   plan.snowmobiles[0].sled.stoves = 0
   expect review(plan).shortfalls() == [Shortfall { without: 1, resource: :stoves, missing: 1 }]
 }
+
+test "fuel to turn back isn't asked for when going on needs only the same seat" {
+  var plan = radar_trip()
+  plan.snowmobiles[1].sled.berths = 2
+  expect review(plan).shortfalls() == [Shortfall { without: 0, resource: :seats, missing: 1 }]
+}

@@ -8,9 +8,7 @@ fn examine(plan: Plan, scenario: Scenario) -> Finding {
 }
 
 fn Response.missing(self) -> List<(Resource, Int)> {
-  @amounts
-    .filter(amount => not amount.is_enough())
-    .map(amount => (amount.resource, amount.missing()))
+  @shortages().map(amount => (amount.resource, amount.missing()))
 }
 
 fn Finding.ways_out(self) -> List<Action> {
