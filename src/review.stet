@@ -1,23 +1,43 @@
 // The library's entry point: reviews a plan against the camp's policy.
 import ./amount { Resource }
-import ./finding { Finding }
+import ./finding { Finding, Scenario }
 import ./plan { Plan }
 import ./policy { Policy }
+import ./rules { is_part_of, is_passed }
 import ./trip { Trip }
 
 pub type Review {
   pub readonly trip: Trip,
   pub readonly findings: List<Finding>,  // The ordinary trip, then the losses, then the storms.
 }
+  // Each finding gives the right verdict, and no scenario is skipped.
+  claim every finding in @findings {
+    is_part_of(@trip, finding.scenario) and finding.passes() == is_passed(@trip, finding.scenario)
+  }
+  claim every scenario: Scenario {
+    if is_part_of(@trip, scenario) {
+      any finding in @findings { finding.scenario == scenario }
+    }
+  }
 
 // Tests every scenario. `now` is the time of the review, which decides if a forecast is current.
 pub fn Review.new(policy: Policy, plan: Plan, now: Moment) -> Review {
+  claim identical(result.trip.policy, policy) and identical(result.trip.plan, plan)
+  claim result.trip.schedule.reviewed == now
+    and result.trip.schedule.departure == max(plan.departure, now)
+
   trip = Trip(policy, plan, now)
   findings = trip.scenarios().map(scenario => trip.examine(scenario))
   Review { trip, findings }
 }
 
-pub fn Review.meets_policy(self) -> Bool { @findings.all(finding => finding.passes()) }
+pub fn Review.meets_policy(self) -> Bool {
+  claim result == every scenario: Scenario {
+    if is_part_of(@trip, scenario) { is_passed(@trip, scenario) }
+  }
+
+  @findings.all(finding => finding.passes())
+}
 
 // Returns the finding with the least coverage, or the first of those that tie.
 pub fn Review.weakest(self) -> Finding {

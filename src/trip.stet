@@ -5,7 +5,8 @@ import ./finding { Finding, Obstacle, Response, Scenario }
 import ./fuel
 import ./plan { Plan, Snowmobile }
 import ./policy { Policy }
-import ./schedule { Schedule, Window }
+import ./rules
+import ./schedule { Schedule, Window, follows }
 import ./shelter { Shelter }
 import ./units { SkillCounts }
 import ./weather
@@ -15,6 +16,7 @@ pub type Trip {
   pub readonly plan: Plan,
   pub readonly schedule: Schedule,
 }
+  claim follows(@schedule.stages, @plan.route, @schedule.departure)
 
 pub fn Trip.new(policy: Policy, plan: Plan, now: Moment) -> Trip {
   Trip { policy, plan, schedule: Schedule(plan, now) }
@@ -22,18 +24,54 @@ pub fn Trip.new(policy: Policy, plan: Plan, now: Moment) -> Trip {
 
 // Lists every scenario that the plan has to pass.
 pub fn Trip.scenarios(self) -> List<Scenario> {
+  claim every scenario: Scenario { result.has(scenario) == rules.is_part_of(self, scenario) }
+
   var all: List<Scenario> = [:whole_trip]
-  for leg in 0..@plan.route.size { all.push(:leg(leg)) }
   for leg in 0..@plan.route.size {
-    for snowmobile in 0..@plan.snowmobiles.size { all.push(:loss(leg, snowmobile)) }
+    invariant every each: Scenario {
+      all.has(each) == (each is :whole_trip or (each is :leg(n) and n < leg))
+    }
+
+    all.push(:leg(leg))
   }
 
-  for leg in 0..@plan.route.size { all.push(:storm(leg)) }
+  spec ordinary = all
+  for leg in 0..@plan.route.size {
+    invariant every each: Scenario {
+      all.has(each)
+        == (ordinary.has(each)
+          or (each is :loss(n, lost) and n < leg and lost < @plan.snowmobiles.size))
+    }
+
+    spec earlier = all
+    for snowmobile in 0..@plan.snowmobiles.size {
+      invariant every each: Scenario {
+        all.has(each)
+          == (earlier.has(each) or (each is :loss(n, lost) and n == leg and lost < snowmobile))
+      }
+
+      all.push(:loss(leg, snowmobile))
+    }
+  }
+
+  spec before_storms = all
+  for leg in 0..@plan.route.size {
+    invariant every each: Scenario {
+      all.has(each) == (before_storms.has(each) or (each is :storm(n) and n < leg))
+    }
+
+    all.push(:storm(leg))
+  }
+
   all
 }
 
 // The scenario has to be one of `scenarios()`.
 pub fn Trip.examine(self, scenario: Scenario) -> Finding {
+  proved require rules.is_part_of(self, scenario)
+  claim result.scenario == scenario
+  claim result.passes() == rules.is_passed(self, scenario)
+
   match scenario {
     :whole_trip => @whole_trip()
     :leg(leg) => @planned_leg(leg)
@@ -43,6 +81,8 @@ pub fn Trip.examine(self, scenario: Scenario) -> Finding {
 }
 
 fn Trip.whole_trip(self) -> Finding {
+  claim result.scenario is :whole_trip and result.passes() == rules.can_set_out(self)
+
   metres = @schedule.last_stage().metres_from_start
   amounts = @transport(@plan.snowmobiles, metres, poured_away: 0)
     + @plan.snowmobiles.map(towing)
@@ -63,6 +103,15 @@ fn Trip.planned_leg(self, leg: Size) -> Finding {
 // The loss comes as the leg's stop ends, when the most fuel and food have been used and the way
 // back is longest. A party that can cope with that can cope with a loss anywhere on the leg.
 fn Trip.loss(self, leg: Size, lost: Size) -> Finding {
+  require leg < @plan.route.size, lost < @plan.snowmobiles.size
+  claim result.scenario == :loss(leg, lost) and result.responses.size == 3
+  claim result.responses[0].action is :turn_back
+    and result.responses[0].works() == rules.can_turn_back(self, leg, lost)
+  claim result.responses[1].action is :go_on
+    and result.responses[1].works() == rules.can_go_on(self, leg, lost)
+  claim result.responses[2].action is :shelter
+    and result.responses[2].works() == rules.can_await_rescue(self, leg, lost)
+
   stage = @schedule.stages[leg]
   survivors = @plan.snowmobiles[..lost] + @plan.snowmobiles[lost + 1..]
   poured_away = fuel.top_up(@plan.snowmobiles[lost], stage.metres_from_start)
@@ -103,6 +152,9 @@ fn Trip.shelter(self, snowmobiles: [Snowmobile], leg: Size, days: Int) -> Shelte
 
 // What it takes to carry everyone on `snowmobiles` for `metres` from the start, with fuel to spare.
 fn Trip.transport(self, snowmobiles: [Snowmobile], metres: Int, poured_away: Int) -> List<Amount> {
+  claim result.all(amount => amount.is_enough())
+    == rules.can_carry(self, snowmobiles, metres, poured_away)
+
   [
     Amount { resource: :seats, have: snowmobiles.sum(each => each.seats), need: @plan.people.size },
     Amount { resource: :drivers, have: @trained_in(@policy.driver_skill), need: snowmobiles.size },
@@ -119,17 +171,21 @@ fn towing(snowmobile: Snowmobile) -> Amount {
 }
 
 fn Trip.skills(self, required: SkillCounts) -> List<Amount> {
+  claim result.all(amount => amount.is_enough()) == rules.has_skills(self, required)
+
   required.map((skill, need) => Amount { resource: :skill(skill), have: @trained_in(skill), need })
 }
 
 // Counts the people whose training lasts until they're due back.
-fn Trip.trained_in(self, skill: Str) -> Int {
+pub fn Trip.trained_in(self, skill: Str) -> Int {
   due_back = time.date(@schedule.last_stage().window.until)
   @plan.people.count(person => person.is_trained(skill, due_back))
 }
 
 // A party that goes on keeps to its schedule. That includes the rest of the leg that it's on.
 fn Trip.obstacle_ahead(self, from_leg: Size) -> Obstacle? {
+  claim (result is none) == every leg in from_leg..@plan.route.size { rules.is_open(self, leg) }
+
   for leg in from_leg..@plan.route.size {
     if @obstacle(leg, @schedule.stages[leg].window) is some(obstacle) { return obstacle }
   }
@@ -140,10 +196,20 @@ fn Trip.obstacle_ahead(self, from_leg: Size) -> Obstacle? {
 // A party that turns back doesn't stop. It could turn at any time, so each forecast has to hold
 // from when the party first sets out on that leg until the latest that it could be back across it.
 fn Trip.obstacle_behind(self, from_leg: Size) -> Obstacle? {
-  var until = @schedule.stages[from_leg].window.until
+  require from_leg < @plan.route.size
+  claim (result is none)
+    == every leg in 0..from_leg + 1 { rules.is_open_to_recross(self, leg, from_leg) }
+
+  turning = @schedule.stages[from_leg].window.until
+  var minutes = 0
   for leg in reverse 0..from_leg + 1 {
-    until += @plan.route[leg].drive_minutes * 1m
-    window = Window { from: @schedule.stages[leg].window.from, until }
+    invariant minutes == rules.driving_minutes_of(@plan.route[leg..from_leg + 1])
+    invariant every crossed in leg..from_leg + 1 {
+      rules.is_open_to_recross(self, crossed, from_leg)
+    }
+
+    minutes += @plan.route[leg].drive_minutes
+    window = Window { from: @schedule.stages[leg].window.from, until: turning + minutes * 1m }
     if @obstacle(leg, window) is some(obstacle) { return obstacle }
   }
 

@@ -1,0 +1,100 @@
+// What it means to pass each scenario, written for the proofs. None of this is run.
+import ./finding { Scenario }
+import ./fuel { exact_top_up, left_in_cans }
+import ./plan { Leg, Snowmobile }
+import ./schedule { Window }
+import ./shelter { can_wait }
+import ./trip { Trip }
+import ./units { SkillCounts }
+import ./weather { is_fit_to_travel }
+
+pub spec fn metres_of(legs: [Leg]) -> Int { legs.sum(leg => leg.km.units) }
+
+pub spec fn minutes_of(legs: [Leg]) -> Int { legs.sum(leg => leg.drive_minutes + leg.stop_minutes) }
+
+pub spec fn driving_minutes_of(legs: [Leg]) -> Int { legs.sum(leg => leg.drive_minutes) }
+
+pub spec fn survivors(trip: Trip, lost: Int) -> [Snowmobile] {
+  trip.plan.snowmobiles[..lost] + trip.plan.snowmobiles[lost + 1..]
+}
+
+pub spec fn is_part_of(trip: Trip, scenario: Scenario) -> Bool {
+  match scenario {
+    :whole_trip => true
+    :leg(leg) | :storm(leg) => leg < trip.plan.route.size
+    :loss(leg, lost) => leg < trip.plan.route.size and lost < trip.plan.snowmobiles.size
+  }
+}
+
+pub spec fn is_passed(trip: Trip, scenario: Scenario) -> Bool {
+  match scenario {
+    :whole_trip => can_set_out(trip)
+    :leg(leg) => is_open(trip, leg) and has_skills(trip, trip.plan.route[leg].skills)
+    :loss(leg, lost) => can_turn_back(trip, leg, lost)
+      or can_go_on(trip, leg, lost)
+      or can_await_rescue(trip, leg, lost)
+    :storm(leg) => can_shelter(trip, trip.plan.snowmobiles, leg, trip.policy.reserves.storm_days)
+  }
+}
+
+pub spec fn can_set_out(trip: Trip) -> Bool {
+  can_carry(trip, trip.plan.snowmobiles, metres_of(trip.plan.route), 0)
+    and has_skills(trip, trip.policy.party_skills)
+    and every each in trip.plan.snowmobiles { each.sled.loaded_kg <= each.max_tow_kg }
+}
+
+pub spec fn can_turn_back(trip: Trip, leg: Int, lost: Int) -> Bool {
+  so_far = metres_of(trip.plan.route[..leg + 1])
+  can_carry(
+    trip,
+    survivors(trip, lost),
+    2 * so_far,
+    exact_top_up(trip.plan.snowmobiles[lost], so_far),
+  ) and every behind in 0..leg + 1 { is_open_to_recross(trip, behind, leg) }
+}
+
+pub spec fn can_go_on(trip: Trip, leg: Int, lost: Int) -> Bool {
+  poured_away = exact_top_up(trip.plan.snowmobiles[lost], metres_of(trip.plan.route[..leg + 1]))
+  can_carry(trip, survivors(trip, lost), metres_of(trip.plan.route), poured_away)
+    and every ahead in leg..trip.plan.route.size { is_open(trip, ahead) }
+}
+
+pub spec fn can_await_rescue(trip: Trip, leg: Int, lost: Int) -> Bool {
+  can_shelter(trip, survivors(trip, lost), leg, trip.policy.reserves.rescue_days)
+}
+
+// Each person has a seat, and each snowmobile has a driver and the fuel, with its reserve.
+pub spec fn can_carry(
+  trip: Trip,
+  snowmobiles: [Snowmobile],
+  metres: Int,
+  poured_away: Int,
+) -> Bool {
+  snowmobiles.sum(each => each.seats) >= trip.plan.people.size
+    and trip.trained_in(trip.policy.driver_skill) >= snowmobiles.size
+    and left_in_cans(snowmobiles, metres + trip.policy.reserves.range_km.units) >= poured_away
+}
+
+pub spec fn can_shelter(trip: Trip, snowmobiles: [Snowmobile], leg: Int, days: Int) -> Bool {
+  minutes_out = minutes_of(trip.plan.route[..leg + 1])
+  can_wait(snowmobiles, trip.plan.people.size, trip.policy.reserves, minutes_out, days)
+}
+
+pub spec fn has_skills(trip: Trip, required: SkillCounts) -> Bool {
+  every skill, count in required { trip.trained_in(skill) >= count }
+}
+
+pub spec fn is_open(trip: Trip, leg: Int) -> Bool {
+  is_open_during(trip, leg, trip.schedule.stages[leg].window)
+}
+
+pub spec fn is_open_to_recross(trip: Trip, leg: Int, turning_on: Int) -> Bool {
+  stages = trip.schedule.stages
+  until =
+    stages[turning_on].window.until + driving_minutes_of(trip.plan.route[leg..turning_on + 1]) * 1m
+  is_open_during(trip, leg, Window { from: stages[leg].window.from, until })
+}
+
+pub spec fn is_open_during(trip: Trip, leg: Int, window: Window) -> Bool {
+  is_fit_to_travel(trip.plan.route[leg].forecast, trip.policy.weather, trip.schedule, window)
+}
