@@ -3,17 +3,16 @@ import ./amount { Resource }
 import ./finding { Finding, Scenario }
 import ./plan { Plan }
 import ./policy { Policy }
-import ./rules { is_part_of, is_passed }
+import ./rules { is_part_of, is_passed, is_right }
 import ./trip { Trip }
 
 pub type Review {
   pub readonly trip: Trip,
   pub readonly findings: List<Finding>,  // The ordinary trip, then the losses, then the storms.
 }
-  // Each finding gives the right verdict, and no scenario is skipped.
-  claim every finding in @findings {
-    is_part_of(@trip, finding.scenario) and finding.passes() == is_passed(@trip, finding.scenario)
-  }
+  claim every finding in @findings { is_right(@trip, finding) }
+
+  // No scenario is skipped.
   claim every scenario: Scenario {
     if is_part_of(@trip, scenario) {
       any finding in @findings { finding.scenario == scenario }

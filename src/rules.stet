@@ -1,9 +1,9 @@
 // What it means to pass each scenario, written for the proofs. None of this is run.
-import ./finding { Scenario }
+import ./finding { Finding, Response, Scenario }
 import ./fuel { exact_top_up, left_in_cans }
 import ./plan { Leg, Snowmobile }
 import ./schedule { Window }
-import ./shelter { can_wait }
+import ./shelter { are_whole_days_left, can_wait }
 import ./trip { Trip }
 import ./units { SkillCounts }
 import ./weather { is_fit_to_travel }
@@ -35,6 +35,41 @@ pub spec fn is_passed(trip: Trip, scenario: Scenario) -> Bool {
       or can_await_rescue(trip, leg, lost)
     :storm(leg) => can_shelter(trip, trip.plan.snowmobiles, leg, trip.policy.reserves.storm_days)
   }
+}
+
+// The finding's verdict, its reserve days and its answer for each way out of a loss are all right.
+pub spec fn is_right(trip: Trip, finding: Finding) -> Bool {
+  is_part_of(trip, finding.scenario)
+    and finding.passes() == is_passed(trip, finding.scenario)
+    and has_right_reserve_days(trip, finding)
+    and if finding.scenario is :loss(leg, lost) {
+      are_ways_out(trip, finding.responses, leg, lost)
+    } else {
+      true
+    }
+}
+
+spec fn are_ways_out(trip: Trip, responses: [Response], leg: Int, lost: Int) -> Bool {
+  responses is [back, on, stay]
+    and (back.action is :turn_back and back.works() == can_turn_back(trip, leg, lost))
+    and (on.action is :go_on and on.works() == can_go_on(trip, leg, lost))
+    and (stay.action is :shelter and stay.works() == can_await_rescue(trip, leg, lost))
+}
+
+spec fn has_right_reserve_days(trip: Trip, finding: Finding) -> Bool {
+  match finding.scenario {
+    :whole_trip | :leg(_) => finding.reserve_days is none
+    :loss(leg, lost) => are_days_left(trip, finding.reserve_days, survivors(trip, lost), leg)
+    :storm(leg) => are_days_left(trip, finding.reserve_days, trip.plan.snowmobiles, leg)
+  }
+}
+
+spec fn are_days_left(trip: Trip, days: Int?, snowmobiles: [Snowmobile], leg: Int) -> Bool {
+  minutes_out = minutes_of(trip.plan.route[..leg + 1])
+  days is some(count)
+    and are_whole_days_left(
+      count, snowmobiles, trip.plan.people.size, trip.policy.reserves, minutes_out,
+    )
 }
 
 pub spec fn can_set_out(trip: Trip) -> Bool {

@@ -39,13 +39,7 @@ pub fn Shelter.new(
   claim result.amounts.all(amount => amount.is_enough())
     == can_wait(snowmobiles, people, reserves, minutes_out, days)
 
-  // Every day that's counted is a whole one, and no whole day is left out.
-  claim result.reserve_days >= 0
-  claim every day: Int {
-    if day >= 1 {
-      (day <= result.reserve_days) == supplies_last(snowmobiles, people, reserves, minutes_out, day)
-    }
-  }
+  claim are_whole_days_left(result.reserve_days, snowmobiles, people, reserves, minutes_out)
 
   food = Supply {
     packed: snowmobiles.sum(each => each.sled.food_kg.units),
@@ -86,6 +80,19 @@ spec fn supplies_last(
   stove_fuel = snowmobiles.sum(each => each.sled.stove_litres.units)
   lasts(food, people * reserves.food_kg_per_person_day.units, minutes_out, days)
     and lasts(stove_fuel, people * reserves.stove_litres_per_person_day.units, minutes_out, days)
+}
+
+// Every day that's counted is a whole one, and no whole day is left out.
+pub spec fn are_whole_days_left(
+  days: Int,
+  snowmobiles: [Snowmobile],
+  people: Int,
+  reserves: Reserves,
+  minutes_out: Int,
+) -> Bool {
+  days >= 0
+    and (days == 0 or supplies_last(snowmobiles, people, reserves, minutes_out, days))
+    and not supplies_last(snowmobiles, people, reserves, minutes_out, days + 1)
 }
 
 // These snowmobiles' sleds have a berth for each person, a stove, and supplies for `days`.

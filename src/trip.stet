@@ -17,6 +17,7 @@ pub type Trip {
   pub readonly schedule: Schedule,
 }
   claim follows(@schedule.stages, @plan.route, @schedule.departure)
+  claim @schedule.reviewed <= @schedule.departure
 
 pub fn Trip.new(policy: Policy, plan: Plan, now: Moment) -> Trip {
   Trip { policy, plan, schedule: Schedule(plan, now) }
@@ -69,8 +70,7 @@ pub fn Trip.scenarios(self) -> List<Scenario> {
 // The scenario has to be one of `scenarios()`.
 pub fn Trip.examine(self, scenario: Scenario) -> Finding {
   proved require rules.is_part_of(self, scenario)
-  claim result.scenario == scenario
-  claim result.passes() == rules.is_passed(self, scenario)
+  claim result.scenario == scenario and rules.is_right(self, result)
 
   match scenario {
     :whole_trip => @whole_trip()
@@ -81,7 +81,7 @@ pub fn Trip.examine(self, scenario: Scenario) -> Finding {
 }
 
 fn Trip.whole_trip(self) -> Finding {
-  claim result.scenario is :whole_trip and result.passes() == rules.can_set_out(self)
+  claim result.scenario is :whole_trip and rules.is_right(self, result)
 
   metres = @schedule.last_stage().metres_from_start
   amounts = @transport(@plan.snowmobiles, metres, poured_away: 0)
@@ -104,13 +104,7 @@ fn Trip.planned_leg(self, leg: Size) -> Finding {
 // back is longest. A party that can cope with that can cope with a loss anywhere on the leg.
 fn Trip.loss(self, leg: Size, lost: Size) -> Finding {
   require leg < @plan.route.size, lost < @plan.snowmobiles.size
-  claim result.scenario == :loss(leg, lost) and result.responses.size == 3
-  claim result.responses[0].action is :turn_back
-    and result.responses[0].works() == rules.can_turn_back(self, leg, lost)
-  claim result.responses[1].action is :go_on
-    and result.responses[1].works() == rules.can_go_on(self, leg, lost)
-  claim result.responses[2].action is :shelter
-    and result.responses[2].works() == rules.can_await_rescue(self, leg, lost)
+  claim result.scenario == :loss(leg, lost) and rules.is_right(self, result)
 
   stage = @schedule.stages[leg]
   survivors = @plan.snowmobiles[..lost] + @plan.snowmobiles[lost + 1..]
