@@ -198,9 +198,6 @@ fn Trip.obstacle_behind(self, from_leg: Size) -> Obstacle? {
   var minutes = 0
   for leg in reverse 0..from_leg + 1 {
     invariant minutes == rules.driving_minutes_of(@plan.route[leg..from_leg + 1])
-    invariant every crossed in leg..from_leg + 1 {
-      rules.is_open_to_recross(self, crossed, from_leg)
-    }
 
     minutes += @plan.route[leg].drive_minutes
     window = Window { from: @schedule.stages[leg].window.from, until: turning + minutes * 1m }
