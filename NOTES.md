@@ -20,3 +20,28 @@
 6. No trip or return passes unless every snowmobile on it has the fuel to reach camp.
 7. The weakest point of a plan that fails is a scenario that fails, and what's reported missing is
    enough to put right all but the weather.
+
+## Other rules
+- A loss or a storm is tested as the stop at a leg's waypoint ends, which is the leg's worst moment.
+  The last leg is tested too, as if it happened just short of camp.
+- Nobody is hurt in a loss, it takes no time to repack, and every snowmobile that's left is driven home.
+- Turning back retraces the route without stops. Each leg's forecast has to last from the first
+  crossing until the party is back over it. Going on keeps the planned stops and times.
+- A leg's skills are checked once, in the ordinary trip, and not again for each return.
+- Cans are shared, but fuel isn't siphoned between tanks. So the fuel that a report says a party
+  "has" leaves out what's in a tank that the worst-off snowmobile can't use.
+- A passenger doesn't change what a snowmobile burns, so a plan gives its fully loaded rate.
+- Food and stove fuel are used at the policy's rate from departure, and what's used isn't a reserve.
+  After a loss, all of it is taken to have come from the sleds that are left.
+- A plan whose departure has passed is reviewed as leaving now.
+- A forecast that's exactly at a limit passes. One that's dated after the review doesn't.
+- Training counts if it's valid through the UTC date on which the party is due back. Skills' names
+  have to match exactly.
+- The weakest point is the scenario whose best way out covers the smallest share of a need, and the
+  first of any that tie. Bad weather counts as none. Seats, berths, stoves, skills and towing count
+  only when they're short.
+- What's missing is given for each failed scenario's nearest way out: one that the weather allows,
+  and then the one that's short of the fewest things. The weight of what's added isn't allowed for.
+- A sled's `loaded_kg` is taken as weighed, and isn't checked against its contents.
+- No number is over 10,000. Quantities have up to three decimal places, and temperatures and
+  consumption have one. Unknown and repeated fields are refused.
