@@ -1,8 +1,10 @@
 // Compares the review with a slow, plain model on generated trips, and tries the rules on them.
-import ./finding { Scenario }
+import ./amount { Amount }
+import ./finding { Obstacle, Response, Scenario }
 import ./generated { Case }
 import ./plan { Leg, Plan, Sled, Training }
-import ./units { SkillCounts, Thousandths }
+import ./units { Quantity, SkillCounts, Thousandths }
+import ./weather { Hazard }
 
 fn minutes_for(legs: [Leg]) -> Int { legs.sum(leg => leg.drive_minutes + leg.stop_minutes) }
 fn metres_for(legs: [Leg]) -> Int { legs.sum(leg => leg.km.units) }
@@ -31,15 +33,23 @@ fn Case.has_skills(self, required: SkillCounts) -> Bool {
   required.all((skill, count) => @trained(skill) >= count)
 }
 
-fn Case.is_open(self, leg: Int, until_minute: Int) -> Bool {
-  forecast = @plan.route[leg].forecast else return false
+fn Case.hazards(self, leg: Int, until_minute: Int) -> List<Hazard> {
+  forecast = @plan.route[leg].forecast else return [:no_forecast]
   limits = @policy.weather
-  @time_after(-60 * limits.max_forecast_age_hours) <= forecast.issued <= @now
-    and forecast.valid_from <= @time_after(minutes_for(@plan.route[..leg]))
-    and @time_after(until_minute) <= forecast.valid_until
-    and forecast.wind_m_s <= limits.max_wind_m_s
-    and forecast.visibility_km >= limits.min_visibility_km
-    and forecast.temperature_c >= limits.min_temperature_c
+  Hazard.all.filter(hazard => match hazard {
+    :no_forecast => false
+    :not_yet_issued => @now < forecast.issued
+    :too_old => forecast.issued < @time_after(-60 * limits.max_forecast_age_hours)
+    :not_covered => @time_after(minutes_for(@plan.route[..leg])) < forecast.valid_from
+      or forecast.valid_until < @time_after(until_minute)
+    :wind => limits.max_wind_m_s < forecast.wind_m_s
+    :visibility => forecast.visibility_km < limits.min_visibility_km
+    :cold => forecast.temperature_c < limits.min_temperature_c
+  })
+}
+
+fn Case.is_open(self, leg: Int, until_minute: Int) -> Bool {
+  @hazards(leg, until_minute).is_empty()
 }
 
 fn Case.is_open_as_planned(self, leg: Int) -> Bool {
@@ -123,6 +133,114 @@ fn Case.model(self) -> List<Verdict> {
   ordinary + losses + storms
 }
 
+// The rest of the model gives the figures behind each verdict.
+
+fn Case.skill_figures(self, required: SkillCounts) -> List<Amount> {
+  required.map((skill, need) => Amount { resource: :skill(skill), have: @trained(skill), need })
+}
+
+// The fuel that's needed is all that's burned, but for the lost snowmobile's own tank. What's to
+// spare is what's left in the cans, and in the emptiest tank if the cans have lasted.
+fn Case.travel_figures(self, metres: Int, lost: Int = -1, lost_after: Int = 0) -> List<Amount> {
+  var seats = 0, need = 0, cans = 0, tanks = List<Int>()
+  for n, each in @plan.snowmobiles {
+    driven = if n == lost { lost_after } else { metres + @policy.reserves.range_km.units }
+    burned = (driven * each.litres_per_100_km.units + 999) / 1000
+    from_tank = min(burned, each.tank_litres.units)
+    cans -= burned - from_tank
+    need += burned - from_tank
+    if n == lost { continue }
+    need += from_tank
+    seats += each.seats
+    cans += each.sled.fuel_litres.units
+    tanks.push(each.tank_litres.units - from_tank)
+  }
+
+  spare = if cans < 0 { cans } else { cans + (tanks.min() else 0) }
+  [
+    Amount { resource: :seats, have: seats, need: @plan.people.size },
+    Amount { resource: :drivers, have: @trained(@policy.driver_skill), need: tanks.size },
+    Amount { resource: :fuel, have: need + spare, need },
+  ]
+}
+
+fn Case.sheltering(self, leg: Int, lost: Int, days: Int) -> Response {
+  sleds = @sleds_without(lost)
+  person_minutes = @plan.people.size * (minutes_for(@plan.route[..leg + 1]) + days * 1440)
+  eaten = (person_minutes * @policy.reserves.food_kg_per_person_day.units + 1439) / 1440
+  burned = (person_minutes * @policy.reserves.stove_litres_per_person_day.units + 1439) / 1440
+  Response {
+    action: :shelter,
+    amounts: [
+      Amount { resource: :berths, have: sleds.sum(sled => sled.berths), need: @plan.people.size },
+      Amount { resource: :stoves, have: sleds.sum(sled => sled.stoves), need: 1 },
+      Amount { resource: :food, have: sleds.sum(sled => sled.food_kg.units), need: eaten },
+      Amount { resource: :stove_fuel, have: sleds.sum(s => s.stove_litres.units), need: burned },
+    ],
+  }
+}
+
+// Crosses each of `legs` in turn, from `start` minutes out, until the weather stops the party.
+fn Case.first_obstacle(self, legs: [Int], start: Int, makes_stops: Bool) -> Obstacle? {
+  var minute = start
+  for leg in legs {
+    minute += @plan.route[leg].drive_minutes
+    if makes_stops { minute += @plan.route[leg].stop_minutes }
+    if not @is_open(leg, minute) { return Obstacle { leg, hazards: @hazards(leg, minute) } }
+  }
+
+  none
+}
+
+fn Case.model_responses(self, scenario: Scenario) -> List<Response> {
+  route = @plan.route
+  legs = List.filled_by(route.size, leg => leg)
+  match scenario {
+    :whole_trip => {
+      loads = @plan.snowmobiles.map(each => Amount {
+        resource: :towing(each.name),
+        have: each.max_tow_kg.units,
+        need: each.sled.loaded_kg.units,
+      })
+
+      amounts = @travel_figures(metres_for(route)) + loads + @skill_figures(@policy.party_skills)
+      [Response { action: :travel, amounts }]
+    }
+    :leg(leg) => {
+      obstacle = @first_obstacle([leg], minutes_for(route[..leg]), makes_stops: true)
+      [Response { action: :travel, amounts: @skill_figures(route[leg].skills), obstacle }]
+    }
+    :loss(leg, lost) => {
+      done = route[..leg + 1]
+      back = Response {
+        action: :turn_back,
+        amounts: @travel_figures(2 * metres_for(done), lost, metres_for(done)),
+        obstacle: @first_obstacle(
+          legs[..leg + 1].reversed(),
+          minutes_for(done),
+          makes_stops: false,
+        ),
+      }
+
+      on = Response {
+        action: :go_on,
+        amounts: @travel_figures(metres_for(route), lost, metres_for(done)),
+        obstacle: @first_obstacle(legs[leg..], minutes_for(route[..leg]), makes_stops: true),
+      }
+
+      [back, on, @sheltering(leg, lost, @policy.reserves.rescue_days)]
+    }
+    :storm(leg) => [@sheltering(leg, -1, @policy.reserves.storm_days)]
+  }
+}
+
+test "every figure and obstacle agrees with the model" (seed: u64) {
+  case = Case(seed)
+  for finding in case.review().findings {
+    expect finding.responses == case.model_responses(finding.scenario)
+  }
+}
+
 test "every finding agrees with the model" (seed: u64) {
   case = Case(seed)
   expected = case.model()
@@ -135,6 +253,34 @@ test "every finding agrees with the model" (seed: u64) {
     )
   )
   expect reviewed.meets_policy() == expected.all(((_, works, _)) => works.has(true))
+}
+
+test "the fuel that a party has to spare is what any one snowmobile could do without" (seed: u64) {
+  case = Case(seed)
+  fuel = case.review().trip.examine(:whole_trip).responses[0].amounts[2]
+  if not fuel.is_enough() { return }
+
+  // Empties the cans first, and then the tank of snowmobile `n`.
+  for extra in [0, 1] {
+    var all_get_home = true
+    for n in 0..case.plan.snowmobiles.size {
+      var drained = copy case, left = fuel.have - fuel.need + extra
+      for edit each in drained.plan.snowmobiles { left = drain(edit each.sled.fuel_litres, left) }
+      left = drain(edit drained.plan.snowmobiles[n].tank_litres, left)
+      if not drained.review().findings[0].responses[0].amounts[2].is_enough() {
+        all_get_home = false
+      }
+    }
+
+    expect all_get_home == (extra == 0)
+  }
+}
+
+// Takes out up to `millilitres`, and returns how many are still to be taken.
+fn drain(edit litres: Quantity, millilitres: Int) -> Int {
+  taken = min(litres.units, millilitres)
+  litres -= Thousandths.units(taken)
+  millilitres - taken
 }
 
 test "what was on a lost sled changes nothing about its loss" (seed: u64, sled: Sled) {
