@@ -38,8 +38,8 @@
 - Training counts if it's valid through the UTC date on which the party is due back. Skills' names
   have to match exactly.
 - The weakest point is the scenario whose best way out covers the smallest share of a need, and the
-  first of any that tie. Bad weather counts as none. Seats, berths, stoves, skills and towing count
-  only when they're short.
+  first of any that tie. Shares are compared exactly, and only rounded down to be printed. Bad weather
+  counts as none. Seats, berths, stoves, drivers, skills and towing count only when they're short.
 - What's missing is given for each failed scenario's nearest way out: one that the weather allows,
   and then the one that's short of the fewest things. The weight of what's added isn't allowed for.
 - A sled's `loaded_kg` is taken as weighed, and isn't checked against its contents.

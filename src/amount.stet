@@ -1,4 +1,5 @@
 // How much of something a party has, beside how much it needs.
+import ./coverage { Coverage, ample }
 
 // Fuel and stove fuel are in millilitres, food and towing in grams, and the rest are counts.
 pub type Resource =
@@ -25,20 +26,17 @@ pub fn Amount.is_enough(self) -> Bool { @have >= @need }
 
 pub fn Amount.missing(self) -> Int { max(@need - @have, 0) }
 
-// The coverage of something that can't run short.
-pub const ample = Int.max_value()
-
-// Returns the percentage of the need that's met, rounded down. A seat each is as good as two, so
-// what isn't used up is ample as soon as there's enough.
-pub fn Amount.coverage(self) -> Int {
-  claim (result >= 100) == (@have >= @need)
+// Returns the share of the need that's met. A seat each is as good as two, so what isn't used up is
+// ample as soon as there's enough.
+pub fn Amount.coverage(self) -> Coverage {
+  claim result.is_full() == (@have >= @need)
 
   if @need == 0 or (@is_enough() and not @resource.is_used_up()) { return ample }
-  @have * 100 / @need
+  Coverage { have: @have, need: @need }
 }
 
-expect Amount { resource: :fuel, have: 9999, need: 10_000 }.coverage() == 99
-expect Amount { resource: :food, have: 3000, need: 2000 }.coverage() == 150
+expect Amount { resource: :fuel, have: 9999, need: 10_000 }.coverage().percent() == 99
+expect Amount { resource: :food, have: 3000, need: 2000 }.coverage().percent() == 150
 expect Amount { resource: :food, have: 0, need: 0 }.coverage() == ample
 expect Amount { resource: :seats, have: 3, need: 3 }.coverage() == ample
-expect Amount { resource: :seats, have: 2, need: 3 }.coverage() == 66
+expect Amount { resource: :seats, have: 2, need: 3 }.coverage().percent() == 66

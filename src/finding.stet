@@ -1,5 +1,6 @@
 // What the review found in one scenario.
-import ./amount { Amount, ample }
+import ./amount { Amount }
+import ./coverage { Coverage, ample, find_greatest, find_least, nothing }
 import ./weather { Hazard }
 
 // Legs and snowmobiles are named by their positions in the plan, from 0.
@@ -37,12 +38,27 @@ pub fn Response.shortages(self) -> List<Amount> {
   @amounts.filter(amount => not amount.is_enough())
 }
 
-// Returns the coverage of its scarcest resource, or 0 if the way is blocked.
-pub fn Response.coverage(self) -> Int {
-  claim (result >= 100) == @works()
+// Returns the amount with the least coverage, or none if it takes nothing.
+pub fn Response.scarcest(self) -> Amount? {
+  @amounts[try find_least(@amounts.map(amount => amount.coverage()))]
+}
 
-  if @obstacle is not none { return 0 }
-  @amounts.map(amount => amount.coverage()).min() else ample
+// Returns the coverage of its scarcest resource, or nothing if the way is blocked.
+pub fn Response.coverage(self) -> Coverage {
+  claim result.is_full() == @works()
+
+  if @obstacle is not none { return nothing }
+  @scarcest()?.coverage() else ample
+}
+
+// One that the weather allows is nearer to working, since supplies can't mend the others. Then it's
+// one that's short of fewer things, and then one with more coverage.
+fn Response.is_nearer_than(self, other: Response) -> Bool {
+  if (@obstacle is none) != (other.obstacle is none) { return @obstacle is none }
+  shortages = @amounts.count(amount => not amount.is_enough())
+  other_shortages = other.amounts.count(amount => not amount.is_enough())
+  if shortages != other_shortages { return shortages < other_shortages }
+  other.coverage().is_below(@coverage())
 }
 
 pub data Finding {
@@ -54,15 +70,19 @@ pub data Finding {
 pub fn Finding.passes(self) -> Bool { @responses.any(response => response.works()) }
 
 // Returns the coverage of its best response.
-pub fn Finding.coverage(self) -> Int {
-  claim (result >= 100) == @passes()
+pub fn Finding.coverage(self) -> Coverage {
+  claim result.is_full() == @passes()
 
-  @responses.map(response => response.coverage()).max() else 0
+  coverages = @responses.map(response => response.coverage())
+  coverages[find_greatest(coverages) else return nothing]
 }
 
-// Returns the response that's nearest to working. One that the weather allows comes first, since
-// supplies can't mend the others, and then one that's short of the fewest things.
+// Returns the response that's nearest to working, or the first of those that tie.
 pub fn Finding.best_response(self) -> Response {
-  @responses.max_by(each => (each.obstacle is none, -each.shortages().size, each.coverage()))
-    else panic("every scenario has a response")
+  var best = @responses.first() else panic("every scenario has a response")
+  for response in @responses[1..] {
+    if response.is_nearer_than(best) { best = response }
+  }
+
+  best
 }

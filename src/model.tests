@@ -234,6 +234,25 @@ fn Case.model_responses(self, scenario: Scenario) -> List<Response> {
   }
 }
 
+// The generated numbers are small enough for a float to tell any two of their ratios apart.
+fn model_share(response: Response) -> F64 {
+  if response.obstacle is not none { return 0.0 }
+  var least = F64.infinity()
+  for amount in response.amounts {
+    counts = amount.have < amount.need or amount.resource is :fuel | :food | :stove_fuel
+    if counts and amount.need > 0 { least = min(least, F64(amount.have) / F64(amount.need)) }
+  }
+
+  least
+}
+
+test "the weakest point agrees with the model" (seed: u64) {
+  case = Case(seed)
+  scenarios = case.model().map(((scenario, _, _)) => scenario)
+  expect case.review().weakest().scenario
+    == scenarios.min_by(each => case.model_responses(each).map(model_share).max() else 0.0)
+}
+
 test "every figure and obstacle agrees with the model" (seed: u64) {
   case = Case(seed)
   for finding in case.review().findings {

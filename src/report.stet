@@ -54,9 +54,10 @@ fn weakest_point(review: Review) -> List<Text> {
   weakest = review.weakest()
   var lines = finding_lines(review.trip.plan, weakest)
   if weakest.passes() {
-    scarcest = weakest.best_response().amounts.min_by(amount => amount.coverage())
+    scarcest = weakest.best_response().scarcest()
       else panic("the weakest point of a plan that passes uses some supply")
-    lines.push("  least to spare: {balance(scarcest)}, {scarcest.coverage()}% of the need")
+    percent = scarcest.coverage().percent() else panic("the ordinary trip's fuel is never ample")
+    lines.push("  least to spare: {balance(scarcest)}, {percent}% of the need")
   }
 
   section("Weakest point", lines)

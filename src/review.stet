@@ -1,5 +1,6 @@
 // The library's entry point: reviews a plan against the camp's policy.
 import ./amount { Resource }
+import ./coverage { find_least, is_smaller_share }
 import ./finding { Finding, Scenario }
 import ./plan { Plan }
 import ./policy { Policy }
@@ -41,10 +42,12 @@ pub fn Review.meets_policy(self) -> Bool {
 // Returns the finding with the least coverage, or the first of those that tie.
 pub fn Review.weakest(self) -> Finding {
   claim @findings.has(result)
-  claim every finding in @findings { result.coverage() <= finding.coverage() }
+  claim every finding in @findings { not is_smaller_share(finding.coverage(), result.coverage()) }
   claim result.passes() == @meets_policy()
 
-  @findings.min_by(finding => finding.coverage()) else panic("the ordinary trip is always tested")
+  least = find_least(@findings.map(finding => finding.coverage()))
+    else panic("the ordinary trip is always tested")
+  @findings[least]
 }
 
 // More of a resource that the party needs. If it's needed once snowmobile `without` is lost, it has

@@ -1,3 +1,4 @@
+import ./plan { Leg }
 import ./samples { at, camp_policy, radar_trip }
 
 fn review(plan: Plan) -> Review { Review(camp_policy(), plan, at("08:00")) }
@@ -7,7 +8,16 @@ test "the sample passes, and is weakest when it has to shelter on one sled" {
   expect passed.meets_policy()
   expect passed.findings.size == 1 + 3 + 3 * 2 + 3
   expect passed.weakest().scenario == :loss(2, 0)
-  expect passed.weakest().coverage() == 114  // It has 2 litres of stove fuel, and needs 1.75.
+
+  // It has 2 litres of stove fuel, and needs 1.75.
+  expect passed.weakest().coverage().percent() == 114
+}
+
+test "a share that's smaller by less than a percent is still the weakest" {
+  var plan = radar_trip()
+  plan.route.push(Leg { ..plan.route[2], km: 0.5, drive_minutes: 5 })
+  expect review(plan).weakest().scenario == :loss(3, 0)
+  expect review(plan).weakest().coverage().percent() == 114  // It needs 1.753 litres, and not 1.75.
 }
 
 test "a leg without a forecast fails the plan, and is its weakest point" {
