@@ -20,6 +20,8 @@
 6. No trip or return passes unless every snowmobile on it has the fuel to reach camp.
 7. The weakest point of a plan that fails is a scenario that fails, and what's reported missing is
    enough to put right all but the weather.
+8. No amount that's reported missing is more than is needed: some scenario would still fail with any
+   less of it, even given the rest of what its nearest way out lacks.
 
 ## Other rules
 - A loss or a storm is tested as the stop at a leg's waypoint ends, which is the leg's worst moment.
@@ -41,7 +43,10 @@
   first of any that tie. Shares are compared exactly, and only rounded down to be printed. Bad weather
   counts as none. Seats, berths, stoves, drivers, skills and towing count only when they're short.
 - What's missing is given for each failed scenario's nearest way out: one that the weather allows,
-  and then the one that's short of the fewest things. The weight of what's added isn't allowed for.
+  then the one that's short of the fewest things, or of less of the same things, and then the one that
+  covers the largest share. The weight of what's added isn't allowed for.
+- The lines of what's missing can overlap. Food that's added for a loss also counts in a storm, and a
+  seat that's added for one leg may make the food for another needless.
 - A sled's `loaded_kg` is taken as weighed, and isn't checked against its contents.
 - No number is over 10,000. Quantities have up to three decimal places, and temperatures and
   consumption have one. Unknown and repeated fields are refused.

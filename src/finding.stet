@@ -52,13 +52,26 @@ pub fn Response.coverage(self) -> Coverage {
 }
 
 // One that the weather allows is nearer to working, since supplies can't mend the others. Then it's
-// one that's short of fewer things, and then one with more coverage.
+// one that's short of fewer things, or of less of the same things, and then one with more coverage.
 fn Response.is_nearer_than(self, other: Response) -> Bool {
   if (@obstacle is none) != (other.obstacle is none) { return @obstacle is none }
   shortages = @amounts.count(amount => not amount.is_enough())
   other_shortages = other.amounts.count(amount => not amount.is_enough())
   if shortages != other_shortages { return shortages < other_shortages }
+
+  lacks_no_more = @lacks_no_more_than(other)
+  if lacks_no_more != other.lacks_no_more_than(self) { return lacks_no_more }
   other.coverage().is_below(@coverage())
+}
+
+// Whether adding what the other response lacks would be enough for this one too.
+fn Response.lacks_no_more_than(self, other: Response) -> Bool {
+  @amounts.all(
+    amount => amount.is_enough()
+      or other.amounts.any(
+        theirs => theirs.resource == amount.resource and theirs.missing() >= amount.missing()
+      )
+  )
 }
 
 pub data Finding {

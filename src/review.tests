@@ -1,4 +1,4 @@
-import ./plan { Leg }
+import ./plan { Leg, Sled }
 import ./samples { at, camp_policy, radar_trip }
 
 fn review(plan: Plan) -> Review { Review(camp_policy(), plan, at("08:00")) }
@@ -73,4 +73,18 @@ test "fuel to turn back isn't asked for when going on needs only the same seat" 
   var plan = radar_trip()
   plan.snowmobiles[1].sled.berths = 2
   expect review(plan).shortfalls() == [Shortfall { without: 0, resource: :seats, missing: 1 }]
+}
+
+test "fuel to turn back isn't asked for when going on needs the same seats and less fuel" {
+  var plan = radar_trip()
+  plan.snowmobiles[0].sled.food_kg = 8
+  plan.snowmobiles[0].sled.stove_litres = 2.5
+  plan.snowmobiles[0].tank_litres = 90
+  plan.snowmobiles[1].seats = 1
+  plan.snowmobiles[1].tank_litres = 29  // Turning back from the last leg would take 26 litres more.
+  plan.snowmobiles[1].sled = Sled { loaded_kg: 0 }
+  expect review(plan).shortfalls() == [
+    Shortfall { without: 0, resource: :seats, missing: 2 },
+    Shortfall { without: 0, resource: :fuel, missing: 1000 },
+  ]
 }

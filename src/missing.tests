@@ -1,0 +1,82 @@
+// Adds what a review reports missing to generated plans, and reviews them again.
+import time
+import ./amount { Resource }
+import ./finding { Finding }
+import ./generated { Case }
+import ./plan { Training }
+import ./review { Shortfall }
+import ./units { Thousandths }
+
+// Returns the skill that someone has to learn to supply this resource, if any.
+fn Case.training_for(self, resource: Resource) -> Text? {
+  if resource is :skill(skill) { return skill }
+  if resource is :drivers { @policy.driver_skill } else { none }
+}
+
+// Trains up to `count` people who lack the skill, until just the day that they're due back.
+fn Case.train(edit self, skill: Str, count: Int) {
+  due_back = time.date(@review().trip.schedule.last_stage().window.until)
+  var left = count
+  for edit person in @plan.people {
+    if left == 0 or person.is_trained(skill, due_back) { continue }
+    person.training.push(Training { skill, valid_through: due_back })
+    left -= 1
+  }
+}
+
+// Puts it on any snowmobile but the one that's ruled out, if there is another.
+fn Case.supply(edit self, shortfall: Shortfall) {
+  count = shortfall.missing
+  if @training_for(shortfall.resource) is some(skill) { return @train(skill, count) }
+
+  carriers = List.filled_by(@plan.snowmobiles.size, n => n).filter(n => {
+    n != shortfall.without
+      and if shortfall.resource is :towing(name) { @plan.snowmobiles[n].name == name } else { true }
+  })
+
+  if carriers.is_empty() { return }
+  edit carrier = @plan.snowmobiles[carriers[count % carriers.size]]
+  match shortfall.resource {
+    :seats => carrier.seats += count
+    :towing(_) => carrier.max_tow_kg += Thousandths.units(count)
+    :fuel => carrier.sled.fuel_litres += Thousandths.units(count)
+    :food => carrier.sled.food_kg += Thousandths.units(count)
+    :stove_fuel => carrier.sled.stove_litres += Thousandths.units(count)
+    :berths => carrier.sled.berths += count
+    :stoves => carrier.sled.stoves += count
+    :drivers | :skill(_) => panic("these take training")
+  }
+}
+
+// Whether the scenario fails with one unit less than the shortfall, though it's given all else that
+// its nearest way out lacks.
+fn Case.fails_with_less(self, finding: Finding, shortfall: Shortfall) -> Bool {
+  var supplied = copy self
+  supplied.supply(Shortfall { ..shortfall, missing: shortfall.missing - 1 })
+  training = @training_for(shortfall.resource)
+  for amount in finding.best_response().shortages() {
+    is_same_training = training is not none and @training_for(amount.resource) == training
+    if amount.resource == shortfall.resource or is_same_training { continue }
+    supplied.supply(Shortfall { ..shortfall, resource: amount.resource, missing: amount.missing() })
+  }
+
+  supplied.review().trip
+    .examine(finding.scenario).responses
+    .all(
+      response => not response.shortages().is_empty()
+        or (response.obstacle is not none and finding.scenario is :loss(_, _))
+    )
+}
+
+test "each amount that's reported missing is needed in full by some scenario" (seed: u64) {
+  case = Case(seed)
+  review = case.review()
+  for shortfall in review.shortfalls() {
+    expect shortfall.missing > 0
+    expect review.findings.any(finding => {
+      finding.scenario.lost_snowmobile() == shortfall.without
+        and finding.best_response().shortages().any(each => each.resource == shortfall.resource)
+        and case.fails_with_less(finding, shortfall)
+    })
+  }
+}
