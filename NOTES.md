@@ -9,6 +9,9 @@
   allows when the party leaves camp, and covers all of the time that the party is on the leg.
 - **Which fuel cans were opened before a sled was lost?** A plan doesn't say, so the review assumes
   the worst: every top-up, even the lost snowmobile's, came from the sleds that are left.
+- **What's missing from a plan that needs another snowmobile or person?** Their own needs aren't known
+  until they're in the plan, so no list can be complete. Rule 7 used to promise one. The report now
+  says that the list won't be enough, and asks for another review.
 
 ## Rules that must always hold
 1. Supplies on a lost sled never count toward the remaining reserves.
@@ -19,7 +22,12 @@
    each leg all pass. None is skipped.
 6. No trip or return passes unless every snowmobile on it has the fuel to reach camp.
 7. The weakest point of a plan that fails is a scenario that fails, and what's reported missing is
-   enough to put right all but the weather.
+   enough to put right all but the weather, or else the report says that it won't be.
+   - Enough means that once it's added to the plan's own snowmobiles and people, every scenario passes
+     but for the legs that their forecasts close. Fuel goes in cans, training goes to people who lack
+     it and lasts until they're due back, and each sled's `loaded_kg` stays as it was.
+   - The report says that it won't be enough exactly when the plan has a lone snowmobile, or fewer
+     people than it needs drivers or people with some one skill. No packing or training mends those.
 8. No amount that's reported missing is more than is needed: some scenario would still fail with any
    less of it, even given the rest of what its nearest way out lacks.
 

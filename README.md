@@ -30,7 +30,8 @@ Weakest point:
 ```
 
 If a plan fails, the report goes on to list what's missing, as in `food: 0.1 kg more, not on Red or
-its sled`, and each scenario that failed. `--all` lists those that passed too. Without `--at`, the
+its sled`, and each scenario that failed. It says so if the list won't be enough, because the party
+needs a second snowmobile or more people. `--all` lists those that passed too. Without `--at`, the
 review is as of now. The exit code is 0 for a pass, 1 for a fail, 2 for input that can't be used and
 3 if the report couldn't be written.
 
@@ -56,6 +57,7 @@ pub fn advise(policy_json: [u8], plan_json: [u8], now: Moment) {
 }
 ```
 
+`review.party_gaps()` is empty unless the party needs a second snowmobile or more people.
 `review.findings` has every scenario's figures, and `report.render(review)` gives the text above.
 The library reads no files and no clock.
 

@@ -80,3 +80,47 @@ test "each amount that's reported missing is needed in full by some scenario" (s
     })
   }
 }
+
+fn Case.with_what_is_missing(self) -> Case {
+  var supplied = copy self
+  for shortfall in @review().shortfalls() { supplied.supply(shortfall) }
+  supplied
+}
+
+test "adding what's missing leaves only the weather, unless the party has a gap" (seed: u64) {
+  case = Case(seed)
+  before = case.review()
+  after = case.with_what_is_missing().review()
+  expect after.party_gaps() == before.party_gaps()
+  expect after.shortfalls().is_empty() == before.party_gaps().is_empty()
+  if not before.party_gaps().is_empty() { return }
+
+  for n, finding in after.findings {
+    is_blocked =
+      finding.scenario is :leg(_) and before.findings[n].responses[0].obstacle is not none
+    expect finding.passes() == not is_blocked
+  }
+}
+
+// Whether each way out that the list was made for now lacks only what a gap in the party explains.
+fn Case.is_mended_but_for_gaps(self) -> Bool {
+  after = @with_what_is_missing().review().trip
+  @review().findings.all(finding => {
+    if finding.scenario is :loss(_, _) and @plan.snowmobiles.size == 1 { return true }
+    action = finding.best_response().action
+    after.examine(finding.scenario).responses
+      .filter(response => response.action == action)
+      .flat_map(response => response.shortages())
+      .all(amount => amount.resource is :drivers | :skill(_) and amount.have == @plan.people.size)
+  })
+}
+
+test "adding what's missing mends all that a gap in the party doesn't explain" (seed: u64) {
+  expect Case(seed).is_mended_but_for_gaps()
+}
+
+test "that holds of two people with four snowmobiles, who are nearest to shelter afterward" {
+  case = Case(13779554835926264435)
+  expect (case.plan.people.size, case.plan.snowmobiles.size) == (2, 4)
+  expect case.is_mended_but_for_gaps()
+}

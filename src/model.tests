@@ -2,7 +2,7 @@
 import ./amount { Amount }
 import ./finding { Obstacle, Response, Scenario }
 import ./generated { Case }
-import ./plan { Leg, Plan, Sled, Training }
+import ./plan { Leg, Plan, Sled }
 import ./units { Quantity, SkillCounts, Thousandths }
 import ./weather { Hazard }
 
@@ -327,33 +327,5 @@ test "a response that works at a leg's end works halfway along it" (seed: u64) {
     for n, response in case.review().trip.examine(:loss(at_leg, lost)).responses {
       if response.works() { expect halfway.responses[n].works() }
     }
-  }
-}
-
-test "adding what's missing mends every loss and storm" (seed: u64) {
-  case = Case(seed)
-  var plan = copy case.plan
-  if plan.snowmobiles.size == 1 { return }  // No other snowmobile could carry it.
-  for shortfall in case.review().shortfalls() {
-    count = shortfall.missing
-    carrier = if shortfall.without == 0 { 1 } else { 0 }
-    match shortfall.resource {
-      :seats => plan.snowmobiles[carrier].seats += count
-      :fuel => plan.snowmobiles[carrier].sled.fuel_litres += Thousandths.units(count)
-      :food => plan.snowmobiles[carrier].sled.food_kg += Thousandths.units(count)
-      :stove_fuel => plan.snowmobiles[carrier].sled.stove_litres += Thousandths.units(count)
-      :berths => plan.snowmobiles[carrier].sled.berths += count
-      :stoves => plan.snowmobiles[carrier].sled.stoves += count
-      :drivers => for n in 0..plan.people.size {
-        plan.people[n].training.push(Training { skill: case.policy.driver_skill })
-      }
-      :skill(_) | :towing(_) => {}  // Only the ordinary trip needs these.
-    }
-  }
-
-  // With fewer people than snowmobiles, training can't supply the drivers.
-  if plan.people.size < plan.snowmobiles.size - 1 { return }
-  for finding in Case { ..case, plan }.review().findings {
-    if finding.scenario is :loss(_, _) | :storm(_) { expect finding.passes() }
   }
 }

@@ -14,6 +14,10 @@ pub fn render(review: Review, lists_all: Bool = false) -> Text {
     + weakest_point(review)
     + section("Missing", review.shortfalls().map(each => shortfall_line(plan, each)))
     + section(
+      "That won't be enough. Review the plan again once it has",
+      review.party_gaps().map(gap => gap.description),
+    )
+    + section(
       if lists_all { "All scenarios" } else { "Failed scenarios" },
       review.findings
         .filter(finding => lists_all or not finding.passes())

@@ -49,6 +49,24 @@ test "a plan that fails" {
     """
 }
 
+test "a list of what's missing says when it won't be enough" {
+  var plan = radar_trip()
+  plan.snowmobiles.truncate(1)
+  plan.people.truncate(1)
+  expect report_on(plan).contains("""
+    Missing:
+      people trained in first aid: 1 more
+      people trained in crevasse rescue: 1 more
+      seats: 1 more, not on Red or its sled
+
+    That won't be enough. Review the plan again once it has:
+      a second snowmobile, which will need a driver and fuel
+      more people to drive or to train, who will need seats, berths and supplies
+
+    Failed scenarios:
+    """)
+}
+
 test "a late departure is pointed out" {
   expect render(Review(camp_policy(), radar_trip(), at("10:30"))).lines()[1]
     == "Leaves 2027-05-14 10:30 UTC (later than planned), due back 2027-05-14 18:30 UTC."

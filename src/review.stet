@@ -54,7 +54,8 @@ pub fn Review.weakest(self) -> Finding {
 // to be carried by another.
 pub data Shortfall { without: Size?, resource: Resource, missing: Int }
 
-// Returns what to add so that every scenario's best response has enough. That leaves the weather.
+// Returns what to add so that every scenario's best response has enough. That leaves the weather,
+// and any `party_gaps()`.
 pub fn Review.shortfalls(self) -> List<Shortfall> {
   var largest = Map<(Size?, Resource), Int>()
   for finding in @findings {
@@ -65,4 +66,25 @@ pub fn Review.shortfalls(self) -> List<Shortfall> {
   }
 
   largest.map(((without, resource), missing) => Shortfall { without, resource, missing })
+}
+
+// What no packing or training can make up for. Whatever fills one has needs of its own, which a
+// review can't know until it's in the plan.
+pub table PartyGap | description: Str {
+  lone_snowmobile  | "a second snowmobile, which will need a driver and fuel"
+  too_few_people   | "more people to drive or to train, who will need seats, berths and supplies"
+}
+
+pub fn Review.party_gaps(self) -> List<PartyGap> {
+  plan = @trip.plan
+  people = plan.people.size
+  var gaps = List<PartyGap>()
+  if plan.snowmobiles.size == 1 { gaps.push(:lone_snowmobile) }
+  if people < plan.snowmobiles.size
+      or @trip.policy.party_skills.any((_, need) => people < need)
+      or plan.route.any(leg => leg.skills.any((_, need) => people < need)) {
+    gaps.push(:too_few_people)
+  }
+
+  gaps
 }

@@ -1,4 +1,4 @@
-import ./plan { Leg, Sled }
+import ./plan { Leg, Sled, Snowmobile }
 import ./samples { at, camp_policy, radar_trip }
 
 fn review(plan: Plan) -> Review { Review(camp_policy(), plan, at("08:00")) }
@@ -87,4 +87,37 @@ test "fuel to turn back isn't asked for when going on needs the same seats and l
     Shortfall { without: 0, resource: :seats, missing: 2 },
     Shortfall { without: 0, resource: :fuel, missing: 1000 },
   ]
+}
+
+test "a lone snowmobile is a gap, since a second one needs fuel that the list can't ask for" {
+  var plan = radar_trip()
+  plan.snowmobiles.truncate(1)
+  expect review(plan).party_gaps() == [:lone_snowmobile]
+  expect review(plan).shortfalls() == [
+    Shortfall { without: 0, resource: :seats, missing: 3 },
+    Shortfall { without: none, resource: :food, missing: 1000 },
+    Shortfall { without: none, resource: :stove_fuel, missing: 500 },
+  ]
+
+  sled = Sled { loaded_kg: 2, food_kg: 1, stove_litres: 0.5 }
+  plan.snowmobiles.push(Snowmobile { ..plan.snowmobiles[0], name: "Green", sled })
+  expect review(plan).party_gaps() == []
+  expect review(plan).shortfalls() == [Shortfall { without: 0, resource: :fuel, missing: 6000 }]
+
+  plan.snowmobiles[1].sled.fuel_litres = 6
+  expect review(plan).meets_policy()
+}
+
+test "a party has too few people only if training them all wouldn't do" {
+  var plan = radar_trip()
+  plan.people.truncate(2)
+  for edit person in plan.people { person.training = [] }
+  expect review(plan).party_gaps() == []
+
+  match each("drivers", "a leg's skill") {
+    "drivers" => plan.snowmobiles.push(Snowmobile { ..plan.snowmobiles[0], name: "Green" })
+    else => plan.route[1].skills["crevasse rescue"] = 3
+  }
+
+  expect review(plan).party_gaps() == [:too_few_people]
 }
