@@ -1,8 +1,10 @@
 // The harms that must never happen, as the party would put them. The claims use none of the terms
 // in rules.stet, so that they can't share a mistake with it.
+import time
 import ./finding { Finding }
 import ./review { Review }
 import ./rules
+import ./units { Name }
 
 pub proof fn nobody_travels_without_a_current_forecast(review: Review, leg: Size) {
   require leg < review.trip.plan.route.size
@@ -55,4 +57,24 @@ pub proof fn no_reserve_day_relies_on_a_lost_sled(review: Review, finding: Findi
     days * people * rations.food_kg_per_person_day.units <= food
       and days * people * rations.stove_litres_per_person_day.units <= stove_fuel
   }
+}
+
+// Nobody is sent onto a leg that takes a skill, if everyone's training in it lapses on the way.
+pub proof fn no_leg_relies_on_lapsed_training(review: Review, leg: Size, skill: Name) {
+  require leg < review.trip.plan.route.size
+
+  spec plan = review.trip.plan
+  spec day = time.date(review.trip.schedule.stages[leg].window.until)
+  claim if review.meets_policy() and plan.route[leg].skills.get(skill) is some(need) and need > 0 {
+    any person in plan.people {
+      any course in person.training {
+        course.skill == skill and day <= (course.valid_through else day)
+      }
+    }
+  }
+
+  prove rules.is_part_of(review.trip, :leg(leg))
+  spec due_back = review.trip.schedule.departure + rules.minutes_of(plan.route) * 1m
+  prove review.trip.schedule.stages[leg].window.until <= due_back
+  prove day <= time.date(due_back)
 }

@@ -1,4 +1,5 @@
 // What it means to pass each scenario, written for the proofs. None of this is run.
+import time
 import ./finding { Finding, Response, Scenario }
 import ./fuel { exact_top_up, left_in_cans }
 import ./plan { Leg, Snowmobile }
@@ -106,7 +107,7 @@ pub spec fn can_carry(
   poured_away: Int,
 ) -> Bool {
   snowmobiles.sum(each => each.seats) >= trip.plan.people.size
-    and trip.trained_in(trip.policy.driver_skill) >= snowmobiles.size
+    and trained(trip, trip.policy.driver_skill) >= snowmobiles.size
     and left_in_cans(snowmobiles, metres + trip.policy.reserves.range_km.units) >= poured_away
 }
 
@@ -116,7 +117,15 @@ pub spec fn can_shelter(trip: Trip, snowmobiles: [Snowmobile], leg: Int, days: I
 }
 
 pub spec fn has_skills(trip: Trip, required: SkillCounts) -> Bool {
-  every skill, count in required { trip.trained_in(skill) >= count }
+  every skill, count in required { trained(trip, skill) >= count }
+}
+
+// How many people have a course in the skill that's valid through the date when they're due back.
+pub spec fn trained(trip: Trip, skill: Str) -> Int {
+  due_back = time.date(trip.schedule.departure + minutes_of(trip.plan.route) * 1m)
+  trip.plan.people.count(person => any course in person.training {
+    course.skill == skill and not (course.valid_through is some(last_day) and last_day < due_back)
+  })
 }
 
 pub spec fn is_open(trip: Trip, leg: Int) -> Bool {

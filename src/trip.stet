@@ -172,6 +172,8 @@ fn Trip.skills(self, required: SkillCounts) -> List<Amount> {
 
 // Counts the people whose training lasts until they're due back.
 pub fn Trip.trained_in(self, skill: Str) -> Int {
+  claim result == rules.trained(self, skill)
+
   due_back = time.date(@schedule.last_stage().window.until)
   @plan.people.count(person => person.is_trained(skill, due_back))
 }
