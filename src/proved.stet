@@ -2,6 +2,8 @@
 // in rules.stet, so that they can't share a mistake with it.
 import time
 import ./finding { Finding }
+import ./fuel { exact_top_up, left_in_cans }
+import ./plan { Snowmobile }
 import ./review { Review }
 import ./rules
 import ./units { Name }
@@ -77,4 +79,129 @@ pub proof fn no_leg_relies_on_lapsed_training(review: Review, leg: Size, skill: 
   spec due_back = review.trip.schedule.departure + rules.minutes_of(plan.route) * 1m
   prove review.trip.schedule.stages[leg].window.until <= due_back
   prove day <= time.date(due_back)
+}
+
+// Turning back crosses the legs up to the loss, and going on crosses those from it.
+pub proof fn no_return_lacks_a_current_forecast(review: Review, finding: Finding, crossed: Size) {
+  require review.findings.has(finding), crossed < review.trip.plan.route.size
+
+  spec now = review.trip.schedule.reviewed
+  claim if finding.scenario is :loss(leg, _) {
+    every response in finding.responses {
+      is_crossed = (response.action is :turn_back and crossed <= leg)
+        or (response.action is :go_on and crossed >= leg)
+      if response.works() and is_crossed {
+        review.trip.plan.route[crossed].forecast is some(forecast)
+          and forecast.issued <= now
+          and review.trip.schedule.stages[leg].window.until <= forecast.valid_until
+          and now - forecast.issued <= review.trip.policy.weather.max_forecast_age_hours * 1h
+      }
+    }
+  }
+
+  if finding.scenario is :loss(leg, lost) {
+    trip = review.trip
+    if crossed <= leg and rules.can_turn_back(trip, leg, lost) {
+      prove rules.is_open_to_recross(trip, crossed, leg)
+      prove rules.driving_minutes_of(trip.plan.route[crossed..leg + 1]) >= 0
+    }
+
+    if crossed >= leg and rules.can_go_on(trip, leg, lost) {
+      prove rules.is_open(trip, crossed)
+      prove rules.minutes_of(trip.plan.route[..leg + 1])
+        <= rules.minutes_of(trip.plan.route[..crossed + 1])
+      prove trip.schedule.stages[leg].window.until <= trip.schedule.stages[crossed].window.until
+    }
+  }
+}
+
+// Even with all of `cans` to itself, it would run dry before it had gone this far.
+spec fn runs_dry(snowmobile: Snowmobile, cans: Int, metres: Int) -> Bool {
+  (snowmobile.tank_litres.units + cans) * 1000 < metres * snowmobile.litres_per_100_km.units
+}
+
+proof fn cans_that_last_feed_each(snowmobiles: [Snowmobile], at: Int, metres: Int, farther: Int) {
+  require 0 <= at < snowmobiles.size, metres <= farther, left_in_cans(snowmobiles, farther) >= 0
+  claim not runs_dry(snowmobiles[at], snowmobiles.sum(each => each.sled.fuel_litres.units), metres)
+
+  prove every each in snowmobiles { exact_top_up(each, farther) >= 0 }
+
+  sum_without(snowmobiles, at, each => exact_top_up(each, farther))
+  prove exact_top_up(snowmobiles[at], farther)
+    <= snowmobiles.sum(each => exact_top_up(each, farther))
+}
+
+pub proof fn nobody_sets_out_without_a_seat_or_the_fuel(review: Review, driven: Size) {
+  require driven < review.trip.plan.snowmobiles.size
+
+  spec all = review.trip.plan.snowmobiles
+  spec metres = review.trip.plan.route.sum(leg => leg.km.units)
+  claim if review.meets_policy() {
+    all.sum(each => each.seats) >= review.trip.plan.people.size
+      and not runs_dry(all[driven], all.sum(each => each.sled.fuel_litres.units), metres)
+  }
+
+  prove rules.is_part_of(review.trip, :whole_trip)
+  if review.meets_policy() {
+    cans_that_last_feed_each(
+      all,
+      driven,
+      metres,
+      metres + review.trip.policy.reserves.range_km.units,
+    )
+  }
+}
+
+pub proof fn no_return_runs_dry_or_uses_a_lost_can(review: Review, finding: Finding, driven: Size) {
+  require review.findings.has(finding), driven < review.trip.plan.snowmobiles.size
+
+  spec all = review.trip.plan.snowmobiles
+  spec route = review.trip.plan.route
+  claim if finding.scenario is :loss(leg, lost) and driven != lost {
+    cans = all.sum(each => each.sled.fuel_litres.units) - all[lost].sled.fuel_litres.units
+    every response in finding.responses {
+      not response.works() or match response.action {
+        :turn_back =>
+          not runs_dry(all[driven], cans, 2 * route[..leg + 1].sum(each => each.km.units))
+        :go_on => not runs_dry(all[driven], cans, route.sum(each => each.km.units))
+        :shelter => true
+        :travel => false
+      }
+    }
+  }
+
+  if finding.scenario is :loss(leg, lost) and driven != lost {
+    left = rules.survivors(review.trip, lost)
+    at = if driven < lost { driven } else { driven - 1 }
+    reserve = review.trip.policy.reserves.range_km.units
+    prove left[at] == all[driven]
+    prove left.sum(each => each.sled.fuel_litres.units)
+      == all.sum(each => each.sled.fuel_litres.units) - all[lost].sled.fuel_litres.units
+    if rules.can_turn_back(review.trip, leg, lost) {
+      back = 2 * rules.metres_of(route[..leg + 1])
+      cans_that_last_feed_each(left, at, back, back + reserve)
+    }
+
+    if rules.can_go_on(review.trip, leg, lost) {
+      cans_that_last_feed_each(left, at, rules.metres_of(route), rules.metres_of(route) + reserve)
+    }
+  }
+}
+
+// What's eaten and burned on the way out counts too, in a storm as after a loss.
+pub proof fn no_reserve_day_outlasts_the_supplies(review: Review, finding: Finding) {
+  require review.findings.has(finding)
+
+  spec all = review.trip.plan.snowmobiles
+  spec rations = review.trip.policy.reserves
+  claim if finding.scenario is :storm(leg) | :loss(leg, _)
+      and finding.reserve_days is some(days)
+      and days > 0 {
+    out = review.trip.plan.route[..leg + 1].sum(each => each.drive_minutes + each.stop_minutes)
+    person_minutes = review.trip.plan.people.size * (out + days * 1440)
+    person_minutes * rations.food_kg_per_person_day.units
+        <= 1440 * all.sum(each => each.sled.food_kg.units)
+      and person_minutes * rations.stove_litres_per_person_day.units
+        <= 1440 * all.sum(each => each.sled.stove_litres.units)
+  }
 }
