@@ -8,6 +8,7 @@ import ./plan { Snowmobile }
 // Returns the millilitres that a snowmobile burns, rounded up.
 fn burned(snowmobile: Snowmobile, metres: Int) -> Int {
   claim 0 <= result * 1000 - metres * snowmobile.litres_per_100_km.units < 1000
+  claim result == exact_burn(snowmobile, metres)
 
   (metres * snowmobile.litres_per_100_km.units).ceil_div(1000)
 }
@@ -25,8 +26,7 @@ pub fn top_up(snowmobile: Snowmobile, metres: Int) -> Int {
 // What they have beyond the need is what the worst-off one could still call on, so that one large
 // tank can't hide an empty one.
 pub fn for_journey(snowmobiles: [Snowmobile], metres: Int, poured_away: Int = 0) -> Amount {
-  claim result.resource is :fuel
-  claim result.missing() == max(poured_away - left_in_cans(snowmobiles, metres), 0)
+  claim is_fuel_figure(result, snowmobiles, metres, poured_away)
 
   need = snowmobiles.sum(each => burned(each, metres)) + poured_away
   in_cans = snowmobiles.sum(each => each.sled.fuel_litres.units)
@@ -43,9 +43,24 @@ fn least_in_a_tank(snowmobiles: [Snowmobile], metres: Int) -> Int {
   max(least, 0)
 }
 
+// This says how much is missing, but not how much is to spare.
+pub spec fn is_fuel_figure(
+  amount: Amount,
+  snowmobiles: [Snowmobile],
+  metres: Int,
+  poured_away: Int,
+) -> Bool {
+  amount.resource is :fuel
+    and amount.need == snowmobiles.sum(each => exact_burn(each, metres)) + poured_away
+    and max(amount.need - amount.have, 0) == max(poured_away - left_in_cans(snowmobiles, metres), 0)
+}
+
+spec fn exact_burn(snowmobile: Snowmobile, metres: Int) -> Int {
+  (metres * snowmobile.litres_per_100_km.units).ceil_div(1000)
+}
+
 pub spec fn exact_top_up(snowmobile: Snowmobile, metres: Int) -> Int {
-  burn = (metres * snowmobile.litres_per_100_km.units).ceil_div(1000)
-  max(burn - snowmobile.tank_litres.units, 0)
+  max(exact_burn(snowmobile, metres) - snowmobile.tank_litres.units, 0)
 }
 
 // This is negative if the cans run out.

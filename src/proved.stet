@@ -204,4 +204,22 @@ pub proof fn no_reserve_day_outlasts_the_supplies(review: Review, finding: Findi
       and person_minutes * rations.stove_litres_per_person_day.units
         <= 1440 * all.sum(each => each.sled.stove_litres.units)
   }
+
+  if finding.scenario is :storm(leg) | :loss(leg, _) and finding.reserve_days is some(days) {
+    people = review.trip.plan.people.size
+    minutes = rules.minutes_of(review.trip.plan.route[..leg + 1]) + days * 1440
+    regroup(people, minutes, rations.food_kg_per_person_day.units)
+    regroup(people, minutes, rations.stove_litres_per_person_day.units)
+  }
+
+  if finding.scenario is :loss(_, lost) {
+    left = rules.survivors(review.trip, lost)
+    prove left.sum(each => each.sled.food_kg.units) <= all.sum(each => each.sled.food_kg.units)
+    prove left.sum(each => each.sled.stove_litres.units)
+      <= all.sum(each => each.sled.stove_litres.units)
+  }
+}
+
+proof fn regroup(people: Int, minutes: Int, ration: Int) {
+  claim people * minutes * ration == people * ration * minutes
 }

@@ -1,6 +1,7 @@
 // The library's entry point: reviews a plan against the camp's policy.
 import ./amount { Resource }
 import ./coverage { find_least, is_smaller_share }
+import ./figures { has_right_figures }
 import ./finding { Finding, Scenario }
 import ./plan { Plan }
 import ./policy { Policy }
@@ -12,6 +13,7 @@ pub type Review {
   pub readonly findings: List<Finding>,  // The ordinary trip, then the losses, then the storms.
 }
   claim every finding in @findings { is_right(@trip, finding) }
+  claim every finding in @findings { has_right_figures(@trip, finding) }
 
   // No scenario is skipped.
   claim every scenario: Scenario {

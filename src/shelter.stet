@@ -11,6 +11,7 @@ data Supply { packed: Int, daily: Int, minutes_out: Int } where daily > 0
 // Returns how much has to be packed to last for `days` more days, rounded up.
 fn Supply.needed_for(self, days: Int) -> Int {
   claim (@packed >= result) == lasts(@packed, @daily, @minutes_out, days)
+  claim is_least_that_lasts(result, @daily, @minutes_out, days)
 
   (@daily * @minutes_out).ceil_div(minutes_per_day) + @daily * days
 }
@@ -40,6 +41,7 @@ pub fn Shelter.new(
     == can_wait(snowmobiles, people, reserves, minutes_out, days)
 
   claim are_whole_days_left(result.reserve_days, snowmobiles, people, reserves, minutes_out)
+  claim are_shelter_figures(result.amounts, snowmobiles, people, reserves, minutes_out, days)
 
   food = Supply {
     packed: snowmobiles.sum(each => each.sled.food_kg.units),
@@ -67,6 +69,10 @@ pub fn Shelter.new(
 // This compares without dividing, so it shares no rounding with the code.
 spec fn lasts(packed: Int, daily: Int, minutes_out: Int, days: Int) -> Bool {
   packed * 1440 >= daily * (minutes_out + days * 1440)
+}
+
+spec fn is_least_that_lasts(packed: Int, daily: Int, minutes_out: Int, days: Int) -> Bool {
+  lasts(packed, daily, minutes_out, days) and not lasts(packed - 1, daily, minutes_out, days)
 }
 
 spec fn supplies_last(
@@ -106,4 +112,29 @@ pub spec fn can_wait(
   snowmobiles.sum(each => each.sled.berths) >= people
     and snowmobiles.sum(each => each.sled.stoves) >= 1
     and supplies_last(snowmobiles, people, reserves, minutes_out, days)
+}
+
+pub spec fn are_shelter_figures(
+  amounts: [Amount],
+  snowmobiles: [Snowmobile],
+  people: Int,
+  reserves: Reserves,
+  minutes_out: Int,
+  days: Int,
+) -> Bool {
+  daily_food = people * reserves.food_kg_per_person_day.units
+  daily_stove_fuel = people * reserves.stove_litres_per_person_day.units
+  amounts is [berths, stoves, food, stove_fuel]
+    and berths.resource is :berths
+    and berths.have == snowmobiles.sum(each => each.sled.berths)
+    and berths.need == people
+    and stoves.resource is :stoves
+    and stoves.have == snowmobiles.sum(each => each.sled.stoves)
+    and stoves.need == 1
+    and food.resource is :food
+    and food.have == snowmobiles.sum(each => each.sled.food_kg.units)
+    and is_least_that_lasts(food.need, daily_food, minutes_out, days)
+    and stove_fuel.resource is :stove_fuel
+    and stove_fuel.have == snowmobiles.sum(each => each.sled.stove_litres.units)
+    and is_least_that_lasts(stove_fuel.need, daily_stove_fuel, minutes_out, days)
 }

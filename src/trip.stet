@@ -1,6 +1,7 @@
 // A plan on its schedule and under the camp's rules, and the test of each scenario.
 import time
 import ./amount { Amount }
+import ./figures
 import ./finding { Finding, Obstacle, Response, Scenario }
 import ./fuel
 import ./plan { Plan, Snowmobile }
@@ -71,6 +72,7 @@ pub fn Trip.scenarios(self) -> List<Scenario> {
 pub fn Trip.examine(self, scenario: Scenario) -> Finding {
   proved require rules.is_part_of(self, scenario)
   claim result.scenario == scenario and rules.is_right(self, result)
+  claim figures.has_right_figures(self, result)
 
   match scenario {
     :whole_trip => @whole_trip()
@@ -82,6 +84,7 @@ pub fn Trip.examine(self, scenario: Scenario) -> Finding {
 
 fn Trip.whole_trip(self) -> Finding {
   claim result.scenario is :whole_trip and rules.is_right(self, result)
+  claim figures.has_right_figures(self, result)
 
   metres = @schedule.last_stage().metres_from_start
   amounts = @transport(@plan.snowmobiles, metres, poured_away: 0)
@@ -105,6 +108,7 @@ fn Trip.planned_leg(self, leg: Size) -> Finding {
 fn Trip.loss(self, leg: Size, lost: Size) -> Finding {
   require leg < @plan.route.size, lost < @plan.snowmobiles.size
   claim result.scenario == :loss(leg, lost) and rules.is_right(self, result)
+  claim figures.has_right_figures(self, result)
 
   stage = @schedule.stages[leg]
   survivors = @plan.snowmobiles[..lost] + @plan.snowmobiles[lost + 1..]
@@ -149,6 +153,8 @@ fn Trip.transport(self, snowmobiles: [Snowmobile], metres: Int, poured_away: Int
   claim result.all(amount => amount.is_enough())
     == rules.can_carry(self, snowmobiles, metres, poured_away)
 
+  claim figures.are_travel_figures(self, result, snowmobiles, metres, poured_away)
+
   [
     Amount { resource: :seats, have: snowmobiles.sum(each => each.seats), need: @plan.people.size },
     Amount { resource: :drivers, have: @trained_in(@policy.driver_skill), need: snowmobiles.size },
@@ -166,6 +172,7 @@ fn towing(snowmobile: Snowmobile) -> Amount {
 
 fn Trip.skills(self, required: SkillCounts) -> List<Amount> {
   claim result.all(amount => amount.is_enough()) == rules.has_skills(self, required)
+  claim figures.are_skill_figures(self, result, required)
 
   required.map((skill, need) => Amount { resource: :skill(skill), have: @trained_in(skill), need })
 }
