@@ -30,6 +30,11 @@ pub fn Amount.missing(self) -> Int { max(@need - @have, 0) }
 // ample as soon as there's enough.
 pub fn Amount.coverage(self) -> Coverage {
   claim result.is_full() == (@have >= @need)
+  claim if @have < @need or (@need > 0 and @resource is :fuel | :food | :stove_fuel) {
+    result.have == @have and result.need == @need
+  } else {
+    result == ample
+  }
 
   if @need == 0 or (@is_enough() and not @resource.is_used_up()) { return ample }
   Coverage { have: @have, need: @need }

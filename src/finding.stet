@@ -1,6 +1,6 @@
 // What the review found in one scenario.
 import ./amount { Amount }
-import ./coverage { Coverage, ample, find_greatest, find_least, nothing }
+import ./coverage { Coverage, ample, find_greatest, find_least, is_smaller_share, nothing }
 import ./weather { Hazard }
 
 // Legs and snowmobiles are named by their positions in the plan, from 0.
@@ -46,6 +46,12 @@ pub fn Response.scarcest(self) -> Amount? {
 // Returns the coverage of its scarcest resource, or nothing if the way is blocked.
 pub fn Response.coverage(self) -> Coverage {
   claim result.is_full() == @works()
+  claim if @obstacle is none {
+    every amount in @amounts { not is_smaller_share(amount.coverage(), result) }
+      and (result == ample or any amount in @amounts { amount.coverage() == result })
+  } else {
+    result.have == 0
+  }
 
   if @obstacle is not none { return nothing }
   @scarcest()?.coverage() else ample
@@ -85,6 +91,8 @@ pub fn Finding.passes(self) -> Bool { @responses.any(response => response.works(
 // Returns the coverage of its best response.
 pub fn Finding.coverage(self) -> Coverage {
   claim result.is_full() == @passes()
+  claim every response in @responses { not is_smaller_share(result, response.coverage()) }
+  claim @responses.is_empty() or any response in @responses { response.coverage() == result }
 
   coverages = @responses.map(response => response.coverage())
   coverages[find_greatest(coverages) else return nothing]

@@ -45,6 +45,12 @@ pub fn Review.meets_policy(self) -> Bool {
 pub fn Review.weakest(self) -> Finding {
   claim @findings.has(result)
   claim every finding in @findings { not is_smaller_share(finding.coverage(), result.coverage()) }
+  claim any at in 0..@findings.size {
+    @findings[at] == result and every earlier in 0..at {
+      is_smaller_share(result.coverage(), @findings[earlier].coverage())
+    }
+  }
+
   claim result.passes() == @meets_policy()
 
   least = find_least(@findings.map(finding => finding.coverage()))
