@@ -100,6 +100,9 @@ pub fn Finding.coverage(self) -> Coverage {
 
 // Returns the response that's nearest to working, or the first of those that tie.
 pub fn Finding.best_response(self) -> Response {
+  claim @responses.has(result) and result.works() == @passes()
+  claim if @responses.any(response => response.obstacle is none) { result.obstacle is none }
+
   var best = @responses.first() else panic("every scenario has a response")
   for response in @responses[1..] {
     if response.is_nearer_than(best) { best = response }
