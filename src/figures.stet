@@ -3,7 +3,9 @@ import ./amount { Amount }
 import ./finding { Finding }
 import ./fuel { exact_top_up, is_fuel_figure }
 import ./plan { Snowmobile }
-import ./rules { is_open, is_part_of, metres_of, minutes_of, survivors, trained }
+import ./rules {
+  is_open, is_open_to_recross, is_part_of, metres_of, minutes_of, survivors, trained,
+}
 import ./shelter { are_shelter_figures }
 import ./trip { Trip }
 import ./units { SkillCounts }
@@ -40,6 +42,9 @@ pub spec fn are_loss_figures(trip: Trip, finding: Finding, leg: Int, lost: Int) 
     and are_travel_figures(trip, back.amounts, left, 2 * so_far, poured_away)
     and are_travel_figures(trip, on.amounts, left, metres_of(trip.plan.route), poured_away)
     and are_waiting_figures(trip, stay.amounts, left, leg, trip.policy.reserves.rescue_days)
+    and (back.obstacle is none)
+      == every behind in 0..leg + 1 { is_open_to_recross(trip, behind, leg) }
+    and (on.obstacle is none) == every ahead in leg..trip.plan.route.size { is_open(trip, ahead) }
     and stay.obstacle is none
 }
 
