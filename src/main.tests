@@ -1,5 +1,6 @@
 // These tests run the real main on a simulated machine.
 import server/scenarios { CommandResult, run_command, start_command, write_file }
+import ./generated { Case }
 import ./samples { plan_json, policy_json }
 
 const that_morning = "--at 2027-05-14T08:00:00Z"
@@ -28,6 +29,19 @@ test "a plan that fails exits with 1" with scenarios {
     expect (run.exit_code, run.stderr) == (1, "")
     expect run.stdout.contains("Leaves 2027-05-14 19:00 UTC (later than planned)")
     expect run.stdout.contains("leg 1: the forecast is too old")
+  })
+}
+
+test "the command gives the library's review of generated files" (seed: u64) with scenarios {
+  case = Case(seed)
+  review = case.review()
+  with_tool(() => {
+    write_file("policy", json.encode(case.policy))
+    write_file("plan", json.encode(case.plan))
+    run = run_command("policy plan --at {case.now}")
+    expect run.stdout == report.render(review)
+    expect (run.exit_code, run.stdout.first_bytes(5))
+      == if review.meets_policy() { (0, "PASS:") } else { (1, "FAIL:") }
   })
 }
 

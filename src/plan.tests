@@ -33,3 +33,25 @@ test "a requirement can't be lost by misspelling or repeating it" {
   expect refusal(`rescue": 2`, `rescue": 2, "crevasse rescue": 0`)
     == `"route[1].skills.*, line 49": appears twice`
 }
+
+test "what's left out of a plan is never taken to be on board" {
+  plan = Plan.from_json(`
+    {
+      "camp": "Camp", "departure": "2027-05-14T10:00:00Z", "people": [{ "name": "Chen" }],
+      "snowmobiles": [
+        { "name": "Red", "seats": 1, "tank_litres": 1, "litres_per_100_km": 1, "max_tow_kg": 1 },
+        { "name": "Blue", "seats": 1, "tank_litres": 1, "litres_per_100_km": 1, "max_tow_kg": 1,
+          "sled": { "loaded_kg": 0 } }
+      ],
+      "route": [{ "to": "Camp", "km": 1, "drive_minutes": 1 }]
+    }
+    `)
+  empty = Sled { loaded_kg: 0, fuel_litres: 0, food_kg: 0, stove_litres: 0, stoves: 0, berths: 0 }
+  expect plan.snowmobiles.all(snowmobile => snowmobile.sled == empty)
+  expect plan.people[0].training.is_empty() and plan.route[0].forecast is none
+}
+
+test "an expiry date can't be lost by misspelling it, or by a date that doesn't exist" {
+  expect refusal(`"valid_through"`, `"valid_thru"`).starts_with(`"people[0].training[1]"`)
+  expect refusal(`2028-03-01`, `2028-02-30`).starts_with(`"people[0].training[1].valid_through"`)
+}

@@ -18,3 +18,8 @@ test "a ration can't be nothing" {
     ..,
   }
 }
+
+test "a rule that the program doesn't know is refused" {
+  source = policy_json.replace(`"storm_days": 3,`, `"storm_days": 3, "rifles": 1,`)
+  expect Policy.from_json(source) fails json.Error { path: "reserves.rifles", .. }
+}

@@ -1,3 +1,5 @@
+import ./generated { Case }
+import ./plan { Forecast, Leg, Sled }
 import ./samples { at, camp_policy, radar_trip }
 
 fn report_on(plan: Plan) -> Text { render(Review(camp_policy(), plan, at("08:00"))) }
@@ -65,6 +67,87 @@ test "a list of what's missing says when it won't be enough" {
 
     Failed scenarios:
     """)
+}
+
+test "every kind of shortage is given in its own words and unit" {
+  var plan = radar_trip()
+  plan.route = [Leg { ..plan.route[0], to: "Camp" }]
+  plan.people[1].training.retain(course => course.skill != "snowmobile")
+  for edit snowmobile in plan.snowmobiles {
+    snowmobile.seats = 1
+    snowmobile.tank_litres = 12
+    snowmobile.sled = Sled { loaded_kg: 0 }
+  }
+
+  expect report_on(plan) == """
+    FAIL: the plan breaks camp policy in 4 of 5 scenarios.
+    Leaves 2027-05-14 10:00 UTC, due back 2027-05-14 12:00 UTC.
+
+    Weakest point:
+      Storm on leg 1 (Camp to Camp): FAILS, with supplies for 0 days
+        shelter: no; berths (has 0, needs 3); stoves (has 0, needs 1); food (has 0 kg, needs 7.4 kg); stove fuel (has 0 L, needs 2.313 L)
+
+    Missing:
+      seats: 1 more
+      drivers: 1 more
+      fuel: 1.5 L more
+      seats: 2 more, not on Red or its sled
+      seats: 2 more, not on Blue or its sled
+      fuel: 1.5 L more, not on Blue or its sled
+      berths: 3 more
+      stoves: 1 more
+      food: 7.4 kg more
+      stove fuel: 2.313 L more
+
+    Failed scenarios:
+      Ordinary trip: FAILS
+        travel as planned: no; seats (has 2, needs 3); drivers (has 1, needs 2); fuel (has 23.25 L, needs 24.75 L)
+      Loss of Red on leg 1 (Camp to Camp): FAILS, with supplies for 0 days
+        turn back: no; seats (has 1, needs 3); fuel (has 12 L, needs 17.5 L)
+        go on to camp: no; seats (has 1, needs 3)
+        shelter: no; berths (has 0, needs 3); stoves (has 0, needs 1); food (has 0 kg, needs 5 kg); stove fuel (has 0 L, needs 1.563 L)
+      Loss of Blue on leg 1 (Camp to Camp): FAILS, with supplies for 0 days
+        turn back: no; seats (has 1, needs 3); fuel (has 12 L, needs 21 L)
+        go on to camp: no; seats (has 1, needs 3); fuel (has 12 L, needs 13.5 L)
+        shelter: no; berths (has 0, needs 3); stoves (has 0, needs 1); food (has 0 kg, needs 5 kg); stove fuel (has 0 L, needs 1.563 L)
+      Storm on leg 1 (Camp to Camp): FAILS, with supplies for 0 days
+        shelter: no; berths (has 0, needs 3); stoves (has 0, needs 1); food (has 0 kg, needs 7.4 kg); stove fuel (has 0 L, needs 2.313 L)
+
+    """
+}
+
+test "every hazard is given in its own words" {
+  var plan = radar_trip()
+  edit late = plan.route[0].forecast else panic("each leg of the sample has a forecast")
+  late = Forecast { ..late, issued: at("09:00"), wind_m_s: 13, temperature_c: -36 }
+  edit stale = plan.route[1].forecast else panic("each leg of the sample has a forecast")
+  stale = Forecast {
+    ..stale,
+    issued: at("10:00") - 13h,
+    valid_until: at("13:00"),
+    visibility_km: 0,
+  }
+
+  text = report_on(plan)
+  expect text.contains("no; leg 1: the forecast is dated in the future, too much wind, too cold\n")
+  expect text.contains(
+    "no; leg 2: the forecast is too old, the forecast doesn't cover the time on the leg, too little visibility\n"
+  )
+}
+
+test "a report gives each scenario's own verdict, reserve days and ways out" (seed: u64) {
+  review = Case(seed).review()
+  (_, some(listed)) = render(review, lists_all: true).cut_text("All scenarios:\n")
+    else panic("every scenario is listed")
+  var lines = listed.lines().reversed()
+  for finding in review.findings {
+    heading = lines.pop() else panic("a scenario is left out")
+    expect heading.contains(if finding.passes() { ": passes" } else { ": FAILS" })
+    expect heading.cut_text("supplies for ").1?.cut(' ').0.to_int() == finding.reserve_days
+    for response in finding.responses { expect lines.pop()?.ends_with(": yes") == response.works() }
+  }
+
+  expect lines.is_empty()
 }
 
 test "a late departure is pointed out" {
