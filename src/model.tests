@@ -253,6 +253,34 @@ test "the weakest point agrees with the model" (seed: u64) {
     == scenarios.min_by(each => case.model_responses(each).map(model_share).max() else 0.0)
 }
 
+// Narrows the responses down by one rule of NOTES.md after another.
+fn model_nearest(responses: [Response]) -> Response? {
+  open = responses.filter(each => each.obstacle is none or responses.size == 1)
+  fewest = open.map(each => each.shortages().size).min()
+  simplest = open.filter(each => each.shortages().size == fewest)
+  resources = simplest.map(each => each.shortages().map(amount => amount.resource))
+  totals = simplest.map(each => each.shortages().sum(amount => amount.need - amount.have))
+
+  // Ways out that are short of the same things differ only in fuel, so their totals can be
+  // compared.
+  var cheapest = List<Response>()
+  for n, each in simplest {
+    is_undercut = List
+      .filled_by(simplest.size, m => m)
+      .any(m => resources[m] == resources[n] and totals[m] < totals[n])
+    if not is_undercut { cheapest.push(each) }
+  }
+
+  cheapest.max_by(model_share)
+}
+
+test "each scenario's nearest way out agrees with the model" (seed: u64) {
+  case = Case(seed)
+  for finding in case.review().findings {
+    expect finding.best_response() == model_nearest(case.model_responses(finding.scenario))
+  }
+}
+
 test "every figure and obstacle agrees with the model" (seed: u64) {
   case = Case(seed)
   for finding in case.review().findings {

@@ -155,6 +155,25 @@ test "a late departure is pointed out" {
     == "Leaves 2027-05-14 10:30 UTC (later than planned), due back 2027-05-14 18:30 UTC."
 }
 
+test "a trip that's due back after midnight has both dates" {
+  var plan = radar_trip()
+  plan.departure = at("23:59")
+  expect report_on(plan).lines()[1] == "Leaves 2027-05-14 23:59 UTC, due back 2027-05-15 07:59 UTC."
+}
+
+test "what's least to spare is on the best way out, and not on one that fails" {
+  var plan = radar_trip()
+  plan.snowmobiles[1].seats = 3
+  plan.snowmobiles[1].sled.fuel_litres = 3
+  plan.snowmobiles[1].sled.food_kg = 5
+  expect report_on(plan).ends_with("""
+        go on to camp: yes
+        shelter: no; food (has 5 kg, needs 5.35 kg)
+        least to spare: fuel (has 33 L, needs 30 L), 110% of the need
+
+    """)
+}
+
 test "a name can't forge a line" {
   var plan = radar_trip()
   plan.snowmobiles[0].name = "Red\nFAIL"
