@@ -111,6 +111,8 @@ proof fn departure_is_mended(before: Trip, after: Trip, amounts: [Amount]) {
 
   count = before.plan.snowmobiles.size
   travel_is_mended(before, after, none, amounts[..3], rules.metres_of(before.plan.route), 0)
+
+  // The skills come after the three amounts for travel, and one for each sled.
   skills_are_mended(before, after, amounts[3 + count..], before.policy.party_skills)
   prove every n in 0..count {
     after.plan.snowmobiles[n].sled.loaded_kg <= after.plan.snowmobiles[n].max_tow_kg

@@ -125,10 +125,6 @@ proof fn cans_that_last_feed_each(snowmobiles: [Snowmobile], at: Int, metres: In
   claim not runs_dry(snowmobiles[at], snowmobiles.sum(each => each.sled.fuel_litres.units), metres)
 
   prove every each in snowmobiles { exact_top_up(each, farther) >= 0 }
-
-  sum_without(snowmobiles, at, each => exact_top_up(each, farther))
-  prove exact_top_up(snowmobiles[at], farther)
-    <= snowmobiles.sum(each => exact_top_up(each, farther))
 }
 
 pub proof fn nobody_sets_out_without_a_seat_or_the_fuel(review: Review, driven: Size) {

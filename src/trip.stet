@@ -206,6 +206,7 @@ fn Trip.obstacle_behind(self, from_leg: Size) -> Obstacle? {
   turning = @schedule.stages[from_leg].window.until
   var minutes = 0
   for leg in reverse 0..from_leg + 1 {
+    // This is the time that it has taken to drive back this far.
     invariant minutes == rules.driving_minutes_of(@plan.route[leg..from_leg + 1])
 
     minutes += @plan.route[leg].drive_minutes
