@@ -29,7 +29,7 @@
    - The report says that it won't be enough exactly when the plan has a lone snowmobile, or fewer
      people than it needs drivers or people with some one skill. No packing or training mends those.
 8. No amount that's reported missing is more than is needed: some scenario would still fail with any
-   less of it, even given the rest of what its nearest way out lacks.
+   less of it, even given the other things that its nearest way out lacks.
 
 ## Other rules
 - A loss or a storm is tested as the stop at a leg's waypoint ends, which is the leg's worst moment.
@@ -53,8 +53,9 @@
 - What's missing is given for each failed scenario's nearest way out: one that the weather allows,
   then the one that's short of the fewest things, or of less of the same things, and then the one that
   covers the largest share. The weight of what's added isn't allowed for.
-- The lines of what's missing can overlap. Food that's added for a loss also counts in a storm, and a
-  seat that's added for one leg may make the food for another needless.
+- The lines of what's missing can overlap. Food that's added for a loss also counts in a storm, a
+  seat that's added for one leg may make the food for another needless, and the drivers' training is
+  listed twice if the policy also asks for it as a skill.
 - A sled's `loaded_kg` is taken as weighed, and isn't checked against its contents.
 - No number is over 10,000. Quantities have up to three decimal places, and temperatures and
   consumption have one. Unknown and repeated fields are refused.

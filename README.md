@@ -68,19 +68,38 @@ and [src/proved.stet](src/proved.stet) states the harms apart from it.
 
 - A plan meets policy exactly when every scenario in the table passes, and none is skipped.
 - A plan doesn't pass if any leg lacks a current forecast, and nor does a return over such a leg.
-- No return passes without a seat for each person on the snowmobiles that are left, and the fuel for
-  each of those to reach camp with its reserve.
+- No trip or return passes without a seat for each person on the snowmobiles that are left, and the
+  fuel for each of those to reach camp with its reserve.
 - Nothing on a lost sled counts toward fuel, shelter or reserve days.
 - Reserve days are the whole days that both the food and the stove fuel would last.
-- The weakest point fails exactly when the plan does.
+- A person counts as trained exactly when they have a course that lasts until they're due back.
+- Each figure for what the party has and needs is right ([src/figures.stet](src/figures.stet)), except
+  for how much fuel it has beyond its need.
+- The weakest point is the scenario whose best way out covers the smallest share of a need, going by
+  those figures, and the first of any that tie. It fails exactly when the plan does.
+- The list of what's missing gives the most that any scenario's nearest way out lacks of each thing.
+- If all of that is added to the plan's own snowmobiles and people, and nothing else changes, every
+  scenario passes but for legs that their forecasts close ([src/mended.stet](src/mended.stet)).
+- A plan that's said to need a second snowmobile or more people doesn't pass.
+
+The proofs start from a policy and a plan that have been read, and stop at the library's `Review`.
+They take the standard library's calendar as given.
 
 ## What's only tested
 
-- Counting the people whose training is valid. The proofs take that count as given.
-- Which scenario is weakest among those that pass or those that fail, and the list of what's missing.
+- How much fuel is to spare, which can decide the weakest point.
+- Which way out is nearest, and so that no amount on the list is more than some scenario needs.
+- That the list can be added to the plan whenever the report doesn't ask for a second snowmobile or
+  more people.
+- Which leg and hazards are named when the weather blocks a way, and the order of the scenarios.
 - That a party which can cope with a loss at the end of a leg can cope partway along it.
-- Reading the files, the report's words and figures, and the exit codes.
+- Reading the files, the report's words and printed figures, and the exit codes.
 
-Generated plans are also compared with a plain model, and a plan of 300 legs, 50 snowmobiles and 200
-people is run through the built command. Ranges, distinct names and a route that ends at camp are
-checked as a plan is read. Overflow is checked at run time.
+Generated policies, plans and times of review are compared with a plain model, figure by figure, and
+are reviewed again with what's missing added. A plan of 300 legs, 50 snowmobiles and 200 people is
+run through the built command.
+
+## What's checked at run time
+
+Ranges, distinct names and a route that ends at camp are checked as a plan is read or built. Overflow
+stops the program, with no verdict.
