@@ -107,6 +107,16 @@ test "the lost snowmobile's top-ups came from the cans that are left" {
   expect finding.ways_out() == [:go_on, :shelter]
 }
 
+test "the lost snowmobile's top-ups never came from another's tank" {
+  var plan = radar_trip()
+  plan.snowmobiles[red].tank_litres = 10  // It takes 20 litres from its own cans on the way round.
+  plan.snowmobiles[red].sled.fuel_litres = 40
+  plan.snowmobiles[blue].seats = 3
+  plan.snowmobiles[blue].tank_litres = 100  // It burns 55 litres at most, with the reserve.
+  plan.snowmobiles[blue].sled = Sled { loaded_kg: 0 }
+  expect examine(plan, :loss(2, red)).ways_out() == [:turn_back, :go_on]
+}
+
 test "the way back needs forecasts that last until the party has crossed each leg again" {
   var plan = radar_trip()
   plan.end_forecast(0, at("18:15"))  // It leaves the radar at 15:30, and drives for 165 minutes.
