@@ -330,6 +330,41 @@ fn drain(edit litres: Quantity, millilitres: Int) -> Int {
   millilitres - taken
 }
 
+// Follows the fuel up to a loss after `so_far` metres, and then on until `metres` have been driven.
+fn Case.runs_dry(self, lost: Int, so_far: Int, metres: Int, opens_lost_cans_first: Bool) -> Bool {
+  var poured = 0, still_to_pour = 0
+  for n, each in @plan.snowmobiles {
+    rate = each.litres_per_100_km.units
+    by_loss = max((so_far * rate).ceil_div(1000) - each.tank_litres.units, 0)
+    by_end = max((metres * rate).ceil_div(1000) - each.tank_litres.units, 0)
+    poured += by_loss
+    if n != lost { still_to_pour += by_end - by_loss }
+  }
+
+  if opens_lost_cans_first {
+    poured -= min(poured, @plan.snowmobiles[lost].sled.fuel_litres.units)
+  }
+
+  cans = @sleds_without(lost).sum(sled => sled.fuel_litres.units)
+  still_to_pour > cans - min(poured, cans)
+}
+
+test "a return lacks fuel just when it could run dry, whichever cans were opened" (seed: u64) {
+  case = Case(seed)
+  for finding in case.review().findings {
+    :loss(leg, lost) = finding.scenario else continue
+    so_far = metres_for(case.plan.route[..leg + 1])
+    for n, to_camp in [2 * so_far, metres_for(case.plan.route)] {
+      metres = to_camp + case.policy.reserves.range_km.units
+
+      // With no distance left, it's a loss earlier on the leg that decides.
+      if metres == so_far { continue }
+      expect finding.responses[n].shortages().any(amount => amount.resource is :fuel)
+        == [true, false].any(lost_first => case.runs_dry(lost, so_far, metres, lost_first))
+    }
+  }
+}
+
 test "what was on a lost sled changes nothing about its loss" (seed: u64, sled: Sled) {
   case = Case(seed)
   lost = Int(seed % u64(case.plan.snowmobiles.size))
