@@ -8,7 +8,8 @@
 - **When is a forecast current?** Taken to mean that it has been issued, is no older than the policy
   allows when the party leaves camp, and covers all of the time that the party is on the leg.
 - **Which fuel cans were opened before a sled was lost?** A plan doesn't say, so the review assumes
-  the worst: every top-up, even the lost snowmobile's, came from the sleds that are left.
+  the worst order: every top-up, even the lost snowmobile's, came from the sleds that are left until
+  their cans were empty. Snowmobiles that can get home on their own tanks don't need those cans.
 - **What's missing from a plan that needs another snowmobile or person?** Their own needs aren't known
   until they're in the plan, so no list can be complete. Rule 7 used to promise one. The report now
   says that the list won't be enough, and asks for another review.

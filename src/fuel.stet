@@ -20,18 +20,22 @@ pub fn top_up(snowmobile: Snowmobile, metres: Int) -> Int {
   max(burned(snowmobile, metres) - snowmobile.tank_litres.units, 0)
 }
 
-// The fuel for each snowmobile to go `metres` from the start, if `poured_away` millilitres of their
-// cans went to one that's been lost.
+// The fuel for each snowmobile to go `metres` from the start, if up to `poured_away` millilitres of
+// their cans went to one that's been lost.
 //
 // What they have beyond the need is what the worst-off one could still call on, so that one large
 // tank can't hide an empty one.
 pub fn for_journey(snowmobiles: [Snowmobile], metres: Int, poured_away: Int = 0) -> Amount {
   claim is_fuel_figure(result, snowmobiles, metres, poured_away)
 
-  need = snowmobiles.sum(each => burned(each, metres)) + poured_away
-  in_cans = snowmobiles.sum(each => each.sled.fuel_litres.units)
-    - snowmobiles.sum(each => top_up(each, metres))
-    - poured_away
+  packed = snowmobiles.sum(each => each.sled.fuel_litres.units)
+  top_ups = snowmobiles.sum(each => top_up(each, metres))
+
+  // Those that can do without the cans lose no more than the cans held. For the others, the cans
+  // have to hold all that could be poured away, and their own top-ups besides.
+  gone = if top_ups == 0 { min(poured_away, packed) } else { poured_away }
+  need = snowmobiles.sum(each => burned(each, metres)) + gone
+  in_cans = packed - top_ups - gone
   spare = if in_cans < 0 { in_cans } else { in_cans + least_in_a_tank(snowmobiles, metres) }
   Amount { resource: :fuel, have: need + spare, need }
 }
@@ -50,9 +54,15 @@ pub spec fn is_fuel_figure(
   metres: Int,
   poured_away: Int,
 ) -> Bool {
+  left = left_in_cans(snowmobiles, metres)
+  gone = if need_no_cans(snowmobiles, metres) { min(poured_away, left) } else { poured_away }
   amount.resource is :fuel
-    and amount.need == snowmobiles.sum(each => exact_burn(each, metres)) + poured_away
-    and max(amount.need - amount.have, 0) == max(poured_away - left_in_cans(snowmobiles, metres), 0)
+    and amount.need == snowmobiles.sum(each => exact_burn(each, metres)) + gone
+    and max(amount.need - amount.have, 0) == max(gone - left, 0)
+}
+
+pub spec fn need_no_cans(snowmobiles: [Snowmobile], metres: Int) -> Bool {
+  snowmobiles.sum(each => exact_top_up(each, metres)) == 0
 }
 
 spec fn exact_burn(snowmobile: Snowmobile, metres: Int) -> Int {

@@ -58,7 +58,7 @@ fn Case.is_open_as_planned(self, leg: Int) -> Bool {
 
 // Drives each snowmobile in turn, and pours whole millilitres from the cans when its tank is dry.
 fn Case.gets_home(self, metres: Int, lost: Int = -1, lost_after_metres: Int = 0) -> Bool {
-  var seats = 0, drivers = @trained(@policy.driver_skill), cans = 0
+  var seats = 0, drivers = @trained(@policy.driver_skill), cans = 0, needs_cans = false
   for n, each in @plan.snowmobiles {
     driven = if n == lost { lost_after_metres } else { metres + @policy.reserves.range_km.units }
     microlitres = each.tank_litres.units * 1000 - driven * each.litres_per_100_km.units
@@ -66,10 +66,11 @@ fn Case.gets_home(self, metres: Int, lost: Int = -1, lost_after_metres: Int = 0)
     if n == lost { continue }
     seats += each.seats
     drivers -= 1
+    if microlitres < 0 { needs_cans = true }
     cans += each.sled.fuel_litres.units
   }
 
-  seats >= @plan.people.size and drivers >= 0 and cans >= 0
+  seats >= @plan.people.size and drivers >= 0 and (cans >= 0 or not needs_cans)
 }
 
 fn Case.sleds_without(self, lost: Int) -> List<Sled> {
@@ -142,7 +143,7 @@ fn Case.skill_figures(self, required: SkillCounts) -> List<Amount> {
 // The fuel that's needed is all that's burned, but for the lost snowmobile's own tank. What's to
 // spare is what's left in the cans, and in the emptiest tank if the cans have lasted.
 fn Case.travel_figures(self, metres: Int, lost: Int = -1, lost_after: Int = 0) -> List<Amount> {
-  var seats = 0, need = 0, cans = 0, tanks = List<Int>()
+  var seats = 0, need = 0, cans = 0, needs_cans = false, tanks = List<Int>()
   for n, each in @plan.snowmobiles {
     driven = if n == lost { lost_after } else { metres + @policy.reserves.range_km.units }
     burned = (driven * each.litres_per_100_km.units + 999) / 1000
@@ -150,10 +151,17 @@ fn Case.travel_figures(self, metres: Int, lost: Int = -1, lost_after: Int = 0) -
     cans -= burned - from_tank
     need += burned - from_tank
     if n == lost { continue }
+    if from_tank < burned { needs_cans = true }
     need += from_tank
     seats += each.seats
     cans += each.sled.fuel_litres.units
     tanks.push(each.tank_litres.units - from_tank)
+  }
+
+  // The rest of the lost snowmobile's top-ups came from its own sled.
+  if cans < 0 and not needs_cans {
+    need += cans
+    cans = 0
   }
 
   spare = if cans < 0 { cans } else { cans + (tanks.min() else 0) }

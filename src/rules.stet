@@ -1,7 +1,7 @@
 // What it means to pass each scenario, written for the proofs. None of this is run.
 import time
 import ./finding { Finding, Response, Scenario }
-import ./fuel { exact_top_up, left_in_cans }
+import ./fuel { exact_top_up, left_in_cans, need_no_cans }
 import ./plan { Leg, Snowmobile }
 import ./schedule { Window }
 import ./shelter { are_whole_days_left, can_wait }
@@ -106,9 +106,11 @@ pub spec fn can_carry(
   metres: Int,
   poured_away: Int,
 ) -> Bool {
+  with_reserve = metres + trip.policy.reserves.range_km.units
   snowmobiles.sum(each => each.seats) >= trip.plan.people.size
     and trained(trip, trip.policy.driver_skill) >= snowmobiles.size
-    and left_in_cans(snowmobiles, metres + trip.policy.reserves.range_km.units) >= poured_away
+    and (need_no_cans(snowmobiles, with_reserve)
+      or left_in_cans(snowmobiles, with_reserve) >= poured_away)
 }
 
 pub spec fn can_shelter(trip: Trip, snowmobiles: [Snowmobile], leg: Int, days: Int) -> Bool {
