@@ -161,6 +161,15 @@ test "a trip that's due back after midnight has both dates" {
   expect report_on(plan).lines()[1] == "Leaves 2027-05-14 23:59 UTC, due back 2027-05-15 07:59 UTC."
 }
 
+test "the party is due back when it reaches camp, and not after a stop there" {
+  var plan = radar_trip()
+  plan.route[2].stop_minutes = 600
+  expect report_on(plan).lines()[..2] == [
+    "PASS: the plan meets camp policy in all 13 scenarios.",
+    "Leaves 2027-05-14 10:00 UTC, due back 2027-05-14 18:00 UTC.",
+  ]
+}
+
 test "what's least to spare is on the best way out, and not on one that fails" {
   var plan = radar_trip()
   plan.snowmobiles[1].seats = 3
