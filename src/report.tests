@@ -1,6 +1,7 @@
 import ./generated { Case }
 import ./plan { Forecast, Leg, Sled }
 import ./samples { at, camp_policy, radar_trip }
+import ./units { Count }
 
 fn report_on(plan: Plan) -> Text { render(Review(camp_policy(), plan, at("08:00"))) }
 
@@ -168,6 +169,14 @@ test "the party is due back when it reaches camp, and not after a stop there" {
     "PASS: the plan meets camp policy in all 13 scenarios.",
     "Leaves 2027-05-14 10:00 UTC, due back 2027-05-14 18:00 UTC.",
   ]
+}
+
+test "a stop after the trip is over changes nothing in its review" (seed: u64, minutes: Count) {
+  case = Case(seed)
+  var rested = copy case
+  rested.plan.route[case.plan.route.size - 1].stop_minutes = minutes
+  expect rested.review().findings == case.review().findings
+  expect render(rested.review(), lists_all: true) == render(case.review(), lists_all: true)
 }
 
 test "what's least to spare is on the best way out, and not on one that fails" {
