@@ -4,7 +4,7 @@ import ./finding { Finding }
 import ./fuel { exact_top_up, is_fuel_figure }
 import ./plan { Snowmobile }
 import ./rules {
-  is_open, is_open_to_recross, is_part_of, metres_of, minutes_of, survivors, trained,
+  is_open, is_open_to_recross, is_part_of, metres_of, minutes_through, survivors, trained,
 }
 import ./shelter { are_shelter_figures }
 import ./trip { Trip }
@@ -73,7 +73,7 @@ pub spec fn are_waiting_figures(
   days: Int,
 ) -> Bool {
   people = trip.plan.people.size
-  minutes_out = minutes_of(trip.plan.route[..leg + 1])
+  minutes_out = minutes_through(trip.plan.route, leg)
   are_shelter_figures(amounts, snowmobiles, people, trip.policy.reserves, minutes_out, days)
 }
 

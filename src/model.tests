@@ -6,7 +6,13 @@ import ./plan { Leg, Plan, Sled }
 import ./units { Quantity, SkillCounts, Thousandths }
 import ./weather { Hazard }
 
-fn minutes_for(legs: [Leg]) -> Int { legs.sum(leg => leg.drive_minutes + leg.stop_minutes) }
+// The time that the first `count` legs take. The party only stops out if it has a leg still to go.
+fn Case.minutes_for(self, count: Int) -> Int {
+  route = @plan.route
+  route[..count].sum(leg => leg.drive_minutes)
+    + route[..min(count, route.size - 1)].sum(leg => leg.stop_minutes)
+}
+
 fn metres_for(legs: [Leg]) -> Int { legs.sum(leg => leg.km.units) }
 
 // The time, so many minutes after the party really leaves.
@@ -21,7 +27,7 @@ fn Case.trained(self, skill: Str) -> Int {
   for person in @plan.people {
     for course in person.training {
       has_lapsed = course.valid_through is some(last_day)
-        and last_day.start_of_day() + 24h <= @time_after(minutes_for(@plan.route))
+        and last_day.start_of_day() + 24h <= @time_after(@minutes_for(@plan.route.size))
       if course.skill == skill and not has_lapsed { names.add(person.name) }
     }
   }
@@ -40,7 +46,7 @@ fn Case.hazards(self, leg: Int, until_minute: Int) -> List<Hazard> {
     :no_forecast => false
     :not_yet_issued => @now < forecast.issued
     :too_old => forecast.issued < @time_after(-60 * limits.max_forecast_age_hours)
-    :not_covered => @time_after(minutes_for(@plan.route[..leg])) < forecast.valid_from
+    :not_covered => @time_after(@minutes_for(leg)) < forecast.valid_from
       or forecast.valid_until < @time_after(until_minute)
     :wind => limits.max_wind_m_s < forecast.wind_m_s
     :visibility => forecast.visibility_km < limits.min_visibility_km
@@ -52,9 +58,7 @@ fn Case.is_open(self, leg: Int, until_minute: Int) -> Bool {
   @hazards(leg, until_minute).is_empty()
 }
 
-fn Case.is_open_as_planned(self, leg: Int) -> Bool {
-  @is_open(leg, minutes_for(@plan.route[..leg + 1]))
-}
+fn Case.is_open_as_planned(self, leg: Int) -> Bool { @is_open(leg, @minutes_for(leg + 1)) }
 
 // Drives each snowmobile in turn, and pours whole millilitres from the cans when its tank is dry.
 fn Case.gets_home(self, metres: Int, lost: Int = -1, lost_after_metres: Int = 0) -> Bool {
@@ -83,7 +87,7 @@ fn Case.sleds_without(self, lost: Int) -> List<Sled> {
 fn Case.days_of_supplies(self, leg: Int, sleds: [Sled]) -> Int {
   var days = -1
   loop {
-    person_minutes = @plan.people.size * (minutes_for(@plan.route[..leg + 1]) + (days + 1) * 1440)
+    person_minutes = @plan.people.size * (@minutes_for(leg + 1) + (days + 1) * 1440)
     eaten = person_minutes * @policy.reserves.food_kg_per_person_day.units
     burned = person_minutes * @policy.reserves.stove_litres_per_person_day.units
     if sleds.sum(sled => sled.food_kg.units) * 1440 < eaten { return days }
@@ -108,7 +112,7 @@ fn Case.model_loss(self, leg: Int, lost: Int) -> Verdict {
   for other in 0..@plan.route.size {
     if other >= leg and not @is_open_as_planned(other) { goes_on = false }
     if other > leg { continue }
-    recrossed = minutes_for(done) + done[other..].sum(each => each.drive_minutes)
+    recrossed = @minutes_for(done.size) + done[other..].sum(each => each.drive_minutes)
     if not @is_open(other, recrossed) { turns_back = false }
   }
 
@@ -174,7 +178,7 @@ fn Case.travel_figures(self, metres: Int, lost: Int = -1, lost_after: Int = 0) -
 
 fn Case.sheltering(self, leg: Int, lost: Int, days: Int) -> Response {
   sleds = @sleds_without(lost)
-  person_minutes = @plan.people.size * (minutes_for(@plan.route[..leg + 1]) + days * 1440)
+  person_minutes = @plan.people.size * (@minutes_for(leg + 1) + days * 1440)
   eaten = (person_minutes * @policy.reserves.food_kg_per_person_day.units + 1439) / 1440
   burned = (person_minutes * @policy.reserves.stove_litres_per_person_day.units + 1439) / 1440
   Response {
@@ -193,7 +197,7 @@ fn Case.first_obstacle(self, legs: [Int], start: Int, makes_stops: Bool) -> Obst
   var minute = start
   for leg in legs {
     minute += @plan.route[leg].drive_minutes
-    if makes_stops { minute += @plan.route[leg].stop_minutes }
+    if makes_stops and leg + 1 < @plan.route.size { minute += @plan.route[leg].stop_minutes }
     if not @is_open(leg, minute) { return Obstacle { leg, hazards: @hazards(leg, minute) } }
   }
 
@@ -215,7 +219,7 @@ fn Case.model_responses(self, scenario: Scenario) -> List<Response> {
       [Response { action: :travel, amounts }]
     }
     :leg(leg) => {
-      obstacle = @first_obstacle([leg], minutes_for(route[..leg]), makes_stops: true)
+      obstacle = @first_obstacle([leg], @minutes_for(leg), makes_stops: true)
       [Response { action: :travel, amounts: @skill_figures(route[leg].skills), obstacle }]
     }
     :loss(leg, lost) => {
@@ -225,7 +229,7 @@ fn Case.model_responses(self, scenario: Scenario) -> List<Response> {
         amounts: @travel_figures(2 * metres_for(done), lost, metres_for(done)),
         obstacle: @first_obstacle(
           legs[..leg + 1].reversed(),
-          minutes_for(done),
+          @minutes_for(done.size),
           makes_stops: false,
         ),
       }
@@ -233,7 +237,7 @@ fn Case.model_responses(self, scenario: Scenario) -> List<Response> {
       on = Response {
         action: :go_on,
         amounts: @travel_figures(metres_for(route), lost, metres_for(done)),
-        obstacle: @first_obstacle(legs[leg..], minutes_for(route[..leg]), makes_stops: true),
+        obstacle: @first_obstacle(legs[leg..], @minutes_for(leg), makes_stops: true),
       }
 
       [back, on, @sheltering(leg, lost, @policy.reserves.rescue_days)]

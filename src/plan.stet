@@ -56,7 +56,7 @@ pub data Leg {
   to: Name,
   km: PositiveQuantity,
   drive_minutes: PositiveCount,
-  stop_minutes: Count = 0,
+  stop_minutes: Count = 0,  // The last leg's is ignored, since the trip ends on reaching camp.
   skills: SkillCounts = Map(),
   forecast: Forecast? = none,
 }

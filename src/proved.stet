@@ -76,7 +76,8 @@ pub proof fn no_leg_relies_on_lapsed_training(review: Review, leg: Size, skill: 
   }
 
   prove rules.is_part_of(review.trip, :leg(leg))
-  spec due_back = review.trip.schedule.departure + rules.minutes_of(plan.route) * 1m
+  spec due_back =
+    review.trip.schedule.departure + rules.minutes_through(plan.route, plan.route.size - 1) * 1m
   prove review.trip.schedule.stages[leg].window.until <= due_back
   prove day <= time.date(due_back)
 }
@@ -108,8 +109,8 @@ pub proof fn no_return_lacks_a_current_forecast(review: Review, finding: Finding
 
     if crossed >= leg and rules.can_go_on(trip, leg, lost) {
       prove rules.is_open(trip, crossed)
-      prove rules.minutes_of(trip.plan.route[..leg + 1])
-        <= rules.minutes_of(trip.plan.route[..crossed + 1])
+      prove rules.minutes_through(trip.plan.route, leg)
+        <= rules.minutes_through(trip.plan.route, crossed)
       prove trip.schedule.stages[leg].window.until <= trip.schedule.stages[crossed].window.until
     }
   }
@@ -193,7 +194,9 @@ pub proof fn no_reserve_day_outlasts_the_supplies(review: Review, finding: Findi
   claim if finding.scenario is :storm(leg) | :loss(leg, _)
       and finding.reserve_days is some(days)
       and days > 0 {
-    out = review.trip.plan.route[..leg + 1].sum(each => each.drive_minutes + each.stop_minutes)
+    route = review.trip.plan.route
+    after_the_trip = if leg == route.size - 1 { route[leg].stop_minutes } else { 0 }
+    out = route[..leg + 1].sum(each => each.drive_minutes + each.stop_minutes) - after_the_trip
     person_minutes = review.trip.plan.people.size * (out + days * 1440)
     person_minutes * rations.food_kg_per_person_day.units
         <= 1440 * all.sum(each => each.sled.food_kg.units)
@@ -201,21 +204,30 @@ pub proof fn no_reserve_day_outlasts_the_supplies(review: Review, finding: Findi
         <= 1440 * all.sum(each => each.sled.stove_litres.units)
   }
 
-  if finding.scenario is :storm(leg) | :loss(leg, _) and finding.reserve_days is some(days) {
+  if finding.scenario is :storm(leg) | :loss(leg, _)
+      and finding.reserve_days is some(days)
+      and days > 0 {
+    left = if finding.scenario is :loss(_, lost) { rules.survivors(review.trip, lost) } else { all }
     people = review.trip.plan.people.size
-    minutes = rules.minutes_of(review.trip.plan.route[..leg + 1]) + days * 1440
-    regroup(people, minutes, rations.food_kg_per_person_day.units)
-    regroup(people, minutes, rations.stove_litres_per_person_day.units)
-  }
-
-  if finding.scenario is :loss(_, lost) {
-    left = rules.survivors(review.trip, lost)
-    prove left.sum(each => each.sled.food_kg.units) <= all.sum(each => each.sled.food_kg.units)
-    prove left.sum(each => each.sled.stove_litres.units)
-      <= all.sum(each => each.sled.stove_litres.units)
+    minutes = rules.minutes_through(review.trip.plan.route, leg) + days * 1440
+    more_lasts_too(
+      people,
+      minutes,
+      rations.food_kg_per_person_day.units,
+      left.sum(each => each.sled.food_kg.units),
+      all.sum(each => each.sled.food_kg.units),
+    )
+    more_lasts_too(
+      people,
+      minutes,
+      rations.stove_litres_per_person_day.units,
+      left.sum(each => each.sled.stove_litres.units),
+      all.sum(each => each.sled.stove_litres.units),
+    )
   }
 }
 
-proof fn regroup(people: Int, minutes: Int, ration: Int) {
-  claim people * minutes * ration == people * ration * minutes
+proof fn more_lasts_too(people: Int, minutes: Int, ration: Int, enough: Int, more: Int) {
+  require people * ration * minutes <= enough * 1440, enough <= more
+  claim people * minutes * ration <= 1440 * more
 }

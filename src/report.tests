@@ -72,7 +72,7 @@ test "a list of what's missing says when it won't be enough" {
 
 test "every kind of shortage is given in its own words and unit" {
   var plan = radar_trip()
-  plan.route = [Leg { ..plan.route[0], to: "Camp" }]
+  plan.route = [Leg { ..plan.route[0], to: "Camp", drive_minutes: 120 }]
   plan.people[1].training.retain(course => course.skill != "snowmobile")
   for edit snowmobile in plan.snowmobiles {
     snowmobile.seats = 1

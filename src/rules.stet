@@ -13,6 +13,11 @@ pub spec fn metres_of(legs: [Leg]) -> Int { legs.sum(leg => leg.km.units) }
 
 pub spec fn minutes_of(legs: [Leg]) -> Int { legs.sum(leg => leg.drive_minutes + leg.stop_minutes) }
 
+// From departure until the stop at the end of a leg is over, or until the last leg reaches camp.
+pub spec fn minutes_through(route: [Leg], leg: Int) -> Int {
+  minutes_of(route[..leg + 1]) - if leg == route.size - 1 { route[leg].stop_minutes } else { 0 }
+}
+
 pub spec fn driving_minutes_of(legs: [Leg]) -> Int { legs.sum(leg => leg.drive_minutes) }
 
 pub spec fn survivors(trip: Trip, lost: Int) -> [Snowmobile] {
@@ -66,7 +71,7 @@ spec fn has_right_reserve_days(trip: Trip, finding: Finding) -> Bool {
 }
 
 spec fn are_days_left(trip: Trip, days: Int?, snowmobiles: [Snowmobile], leg: Int) -> Bool {
-  minutes_out = minutes_of(trip.plan.route[..leg + 1])
+  minutes_out = minutes_through(trip.plan.route, leg)
   days is some(count)
     and are_whole_days_left(
       count, snowmobiles, trip.plan.people.size, trip.policy.reserves, minutes_out,
@@ -114,7 +119,7 @@ pub spec fn can_carry(
 }
 
 pub spec fn can_shelter(trip: Trip, snowmobiles: [Snowmobile], leg: Int, days: Int) -> Bool {
-  minutes_out = minutes_of(trip.plan.route[..leg + 1])
+  minutes_out = minutes_through(trip.plan.route, leg)
   can_wait(snowmobiles, trip.plan.people.size, trip.policy.reserves, minutes_out, days)
 }
 
@@ -124,7 +129,8 @@ pub spec fn has_skills(trip: Trip, required: SkillCounts) -> Bool {
 
 // How many people have a course in the skill that's valid through the date when they're due back.
 pub spec fn trained(trip: Trip, skill: Str) -> Int {
-  due_back = time.date(trip.schedule.departure + minutes_of(trip.plan.route) * 1m)
+  route = trip.plan.route
+  due_back = time.date(trip.schedule.departure + minutes_through(route, route.size - 1) * 1m)
   trip.plan.people.count(person => any course in person.training {
     course.skill == skill and not (course.valid_through is some(last_day) and last_day < due_back)
   })

@@ -1,11 +1,11 @@
 // Where the party is at what time, if it keeps to its route.
 import ./plan { Leg, Plan }
-import ./rules { metres_of, minutes_of }
+import ./rules { metres_of, minutes_of, minutes_through }
 
 pub data Window { from: Moment, until: Moment }
 
 // One leg, from when the party sets out on it until its stop at the waypoint is over.
-// The totals are those at its end.
+// The last one ends on reaching camp. The totals are those at its end.
 pub data Stage { window: Window, minutes_from_start: Int, metres_from_start: Int }
 
 pub data Schedule {
@@ -27,10 +27,12 @@ pub fn Schedule.new(plan: Plan, now: Moment) -> Schedule {
       and every done in 0..at { is_stage(stages[done], plan.route, done, departure) }
 
     from = departure + minutes * 1m
-    minutes += leg.drive_minutes + leg.stop_minutes
+    arrival = minutes + leg.drive_minutes
+    minutes = arrival + leg.stop_minutes
     metres += leg.km.units
-    window = Window { from, until: departure + minutes * 1m }
-    stages.push(Stage { window, minutes_from_start: minutes, metres_from_start: metres })
+    minutes_from_start = if at == plan.route.size - 1 { arrival } else { minutes }
+    window = Window { from, until: departure + minutes_from_start * 1m }
+    stages.push(Stage { window, minutes_from_start, metres_from_start: metres })
   }
 
   Schedule { reviewed: now, departure, stages }
@@ -46,7 +48,7 @@ pub spec fn follows(stages: [Stage], route: [Leg], departure: Moment) -> Bool {
 
 spec fn is_stage(stage: Stage, route: [Leg], leg: Int, departure: Moment) -> Bool {
   stage.metres_from_start == metres_of(route[..leg + 1])
-    and stage.minutes_from_start == minutes_of(route[..leg + 1])
+    and stage.minutes_from_start == minutes_through(route, leg)
     and stage.window.from == departure + minutes_of(route[..leg]) * 1m
-    and stage.window.until == departure + minutes_of(route[..leg + 1]) * 1m
+    and stage.window.until == departure + minutes_through(route, leg) * 1m
 }
