@@ -1,6 +1,6 @@
 import ./amount { Resource }
 import ./finding { Action }
-import ./plan { Sled }
+import ./plan { Leg, Sled }
 import ./samples { at, camp_policy, radar_trip }
 
 fn examine(plan: Plan, scenario: Scenario) -> Finding {
@@ -132,6 +132,16 @@ test "the way on needs a forecast for each leg ahead" {
   var plan = radar_trip()
   plan.route[2].forecast = none
   expect examine(plan, :loss(0, blue)).ways_out() == [:turn_back, :shelter]
+}
+
+test "a return ends at camp, though the route only calls there" {
+  var plan = radar_trip()
+  out = Leg { ..plan.route[0], to: "Snow pit", km: 1, drive_minutes: 5 }
+  plan.route.extend([out, Leg { to: "Camp", km: 1, drive_minutes: 5 }])
+
+  // Only the second outing lacks a forecast, and only the first is too long to drive twice.
+  expect examine(plan, :loss(2, blue)).ways_out() == [:go_on, :shelter]
+  expect examine(plan, :loss(3, blue)).ways_out() == [:turn_back, :shelter]
 }
 
 test "a lone snowmobile can't pass, even on the leg into camp" {
