@@ -39,6 +39,11 @@ pub fn Case.new(seed: u64) -> Case {
   for n in 0..pick(edit rng, [3, 1, 2, 4]) { people.push(any_person(edit rng, "P{n}", clock)) }
   for n in 0..pick(edit rng, [2, 1, 3, 3, 4]) { snowmobiles.push(any_snowmobile(edit rng, "S{n}")) }
 
+  // Some routes call at camp on the way.
+  for edit leg in route {
+    if rng.below(4) == 0 { leg.to = "Camp" }
+  }
+
   Case { policy, plan: Plan { camp: "Camp", departure, people, snowmobiles, route }, now }
 }
 

@@ -377,6 +377,35 @@ test "a return lacks fuel just when it could run dry, whichever cans were opened
   }
 }
 
+test "what's planned after the party reaches camp changes no earlier scenario" (seed: u64) {
+  var case = Case(seed)
+
+  // Training is the exception, since it has to last for the whole trip.
+  for edit person in case.plan.people {
+    for edit course in person.training { course.valid_through = none }
+  }
+
+  for n, leg in case.plan.route {
+    if leg.to != case.plan.camp { continue }
+    shortened = Case { ..case, plan: Plan { ..case.plan, route: case.plan.route[..n + 1] } }
+    for finding in shortened.review().findings[1..] { expect case.review().findings.has(finding) }
+  }
+}
+
+test "no return crosses a leg from before the party last left camp" (seed: u64) {
+  case = Case(seed)
+  for n, leg in case.plan.route {
+    if leg.to != case.plan.camp { continue }
+    var closed = copy case
+    for earlier in 0..=n { closed.plan.route[earlier].forecast = none }
+    for finding in closed.review().findings {
+      if finding.scenario is :loss(later, _) and later > n {
+        expect case.review().findings.has(finding)
+      }
+    }
+  }
+}
+
 test "what was on a lost sled changes nothing about its loss" (seed: u64, sled: Sled) {
   case = Case(seed)
   lost = Int(seed % u64(case.plan.snowmobiles.size))
