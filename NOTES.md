@@ -34,8 +34,10 @@
 
 ## Other rules
 - A loss or a storm is tested as the stop at a leg's waypoint ends, which is the leg's worst moment.
-  The last leg is tested too, as if it happened just short of camp.
-- The party is due back when the last leg reaches camp, so a stop on that leg is ignored.
+  A leg into camp is tested too, as if it happened just short of camp.
+- A leg into camp ends on arrival, and a stop there only puts off the next leg. The party is due back
+  when the last leg arrives.
+- A return ends as soon as it reaches a waypoint with exactly the camp's name.
 - Nobody is hurt in a loss, it takes no time to repack, and every snowmobile that's left is driven home.
 - Turning back retraces the route without stops. Each leg's forecast has to last from the first
   crossing until the party is back over it. Going on keeps the planned stops and times.

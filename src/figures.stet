@@ -4,7 +4,8 @@ import ./finding { Finding }
 import ./fuel { exact_top_up, is_fuel_figure }
 import ./plan { Snowmobile }
 import ./rules {
-  is_open, is_open_to_recross, is_part_of, metres_of, minutes_through, survivors, trained,
+  is_open, is_open_to_recross, is_part_of, metres_going_on, metres_of, metres_turning_back,
+  minutes_through, outing, survivors, trained,
 }
 import ./shelter { are_shelter_figures }
 import ./trip { Trip }
@@ -39,12 +40,13 @@ pub spec fn are_loss_figures(trip: Trip, finding: Finding, leg: Int, lost: Int) 
   so_far = metres_of(trip.plan.route[..leg + 1])
   poured_away = exact_top_up(trip.plan.snowmobiles[lost], so_far)
   finding.responses is [back, on, stay]
-    and are_travel_figures(trip, back.amounts, left, 2 * so_far, poured_away)
-    and are_travel_figures(trip, on.amounts, left, metres_of(trip.plan.route), poured_away)
+    and are_travel_figures(trip, back.amounts, left, metres_turning_back(trip, leg), poured_away)
+    and are_travel_figures(trip, on.amounts, left, metres_going_on(trip, leg), poured_away)
     and are_waiting_figures(trip, stay.amounts, left, leg, trip.policy.reserves.rescue_days)
     and (back.obstacle is none)
-      == every behind in 0..leg + 1 { is_open_to_recross(trip, behind, leg) }
-    and (on.obstacle is none) == every ahead in leg..trip.plan.route.size { is_open(trip, ahead) }
+      == every behind in outing(trip, leg).first..leg + 1 { is_open_to_recross(trip, behind, leg) }
+    and (on.obstacle is none)
+      == every ahead in leg..outing(trip, leg).last + 1 { is_open(trip, ahead) }
     and stay.obstacle is none
 }
 
@@ -73,7 +75,7 @@ pub spec fn are_waiting_figures(
   days: Int,
 ) -> Bool {
   people = trip.plan.people.size
-  minutes_out = minutes_through(trip.plan.route, leg)
+  minutes_out = minutes_through(trip.plan, leg)
   are_shelter_figures(amounts, snowmobiles, people, trip.policy.reserves, minutes_out, days)
 }
 

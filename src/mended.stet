@@ -14,6 +14,7 @@ import ./units { SkillCounts }
 spec fn is_same_journey(before: Trip, after: Trip) -> Bool {
   identical(after.policy, before.policy)
     and identical(after.plan.route, before.plan.route)
+    and after.plan.camp == before.plan.camp
     and after.schedule == before.schedule
     and after.plan.people.size == before.plan.people.size
     and are_alike(before.plan.snowmobiles, after.plan.snowmobiles)
@@ -145,7 +146,14 @@ proof fn loss_is_mended(
   poured_away = exact_top_up(before.plan.snowmobiles[lost], so_far)
   prove poured_away == exact_top_up(after.plan.snowmobiles[lost], so_far)
   if best == finding.responses[0] {
-    travel_is_mended(before, after, lost, best.amounts, 2 * so_far, poured_away)
+    travel_is_mended(
+      before,
+      after,
+      lost,
+      best.amounts,
+      rules.metres_turning_back(before, leg),
+      poured_away,
+    )
     prove rules.can_turn_back(after, leg, lost)
   } else if best == finding.responses[1] {
     travel_is_mended(
@@ -153,7 +161,7 @@ proof fn loss_is_mended(
       after,
       lost,
       best.amounts,
-      rules.metres_of(before.plan.route),
+      rules.metres_going_on(before, leg),
       poured_away,
     )
     prove rules.can_go_on(after, leg, lost)

@@ -6,11 +6,38 @@ import ./plan { Leg, Plan, Sled }
 import ./units { Quantity, SkillCounts, Thousandths }
 import ./weather { Hazard }
 
-// The time that the first `count` legs take. The party only stops out if it has a leg still to go.
+fn Case.minutes_before(self, leg: Int) -> Int {
+  @plan.route[..leg].sum(each => each.drive_minutes + each.stop_minutes)
+}
+
+fn Case.ends_at_camp(self, leg: Int) -> Bool { @plan.route[leg].to == @plan.camp }
+
+// The time that the first `count` legs take, which is up as soon as the last of them reaches camp.
 fn Case.minutes_for(self, count: Int) -> Int {
+  if not @ends_at_camp(count - 1) { return @minutes_before(count) }
+  @minutes_before(count - 1) + @plan.route[count - 1].drive_minutes
+}
+
+// The legs that a party crosses to reach camp if it turns back, in that order.
+fn Case.way_back(self, leg: Int) -> List<Int> {
+  var legs: List<Int> = [leg]
+  while legs.size <= leg and not @ends_at_camp(leg - legs.size) { legs.push(leg - legs.size) }
+  legs
+}
+
+fn Case.way_on(self, leg: Int) -> List<Int> {
+  var legs: List<Int> = [leg]
+  while not @ends_at_camp(leg + legs.size - 1) { legs.push(leg + legs.size) }
+  legs
+}
+
+// How far it has driven on reaching camp, by turning back and by going on.
+fn Case.metres_to_camp(self, leg: Int) -> [Int; 2] {
   route = @plan.route
-  route[..count].sum(leg => leg.drive_minutes)
-    + route[..min(count, route.size - 1)].sum(leg => leg.stop_minutes)
+  [
+    metres_for(route[..leg + 1]) + @way_back(leg).sum(n => route[n].km.units),
+    metres_for(route[..leg]) + @way_on(leg).sum(n => route[n].km.units),
+  ]
 }
 
 fn metres_for(legs: [Leg]) -> Int { legs.sum(leg => leg.km.units) }
@@ -46,7 +73,7 @@ fn Case.hazards(self, leg: Int, until_minute: Int) -> List<Hazard> {
     :no_forecast => false
     :not_yet_issued => @now < forecast.issued
     :too_old => forecast.issued < @time_after(-60 * limits.max_forecast_age_hours)
-    :not_covered => @time_after(@minutes_for(leg)) < forecast.valid_from
+    :not_covered => @time_after(@minutes_before(leg)) < forecast.valid_from
       or forecast.valid_until < @time_after(until_minute)
     :wind => limits.max_wind_m_s < forecast.wind_m_s
     :visibility => forecast.visibility_km < limits.min_visibility_km
@@ -107,11 +134,11 @@ type Verdict = (Scenario, List<Bool>, Int?)
 
 fn Case.model_loss(self, leg: Int, lost: Int) -> Verdict {
   done = @plan.route[..leg + 1]
-  var turns_back = @gets_home(2 * metres_for(done), lost, metres_for(done))
-  var goes_on = @gets_home(metres_for(@plan.route), lost, metres_for(done))
+  var turns_back = @gets_home(@metres_to_camp(leg)[0], lost, metres_for(done))
+  var goes_on = @gets_home(@metres_to_camp(leg)[1], lost, metres_for(done))
   for other in 0..@plan.route.size {
-    if other >= leg and not @is_open_as_planned(other) { goes_on = false }
-    if other > leg { continue }
+    if @way_on(leg).has(other) and not @is_open_as_planned(other) { goes_on = false }
+    if not @way_back(leg).has(other) { continue }
     recrossed = @minutes_for(done.size) + done[other..].sum(each => each.drive_minutes)
     if not @is_open(other, recrossed) { turns_back = false }
   }
@@ -197,7 +224,7 @@ fn Case.first_obstacle(self, legs: [Int], start: Int, makes_stops: Bool) -> Obst
   var minute = start
   for leg in legs {
     minute += @plan.route[leg].drive_minutes
-    if makes_stops and leg + 1 < @plan.route.size { minute += @plan.route[leg].stop_minutes }
+    if makes_stops and not @ends_at_camp(leg) { minute += @plan.route[leg].stop_minutes }
     if not @is_open(leg, minute) { return Obstacle { leg, hazards: @hazards(leg, minute) } }
   }
 
@@ -206,7 +233,6 @@ fn Case.first_obstacle(self, legs: [Int], start: Int, makes_stops: Bool) -> Obst
 
 fn Case.model_responses(self, scenario: Scenario) -> List<Response> {
   route = @plan.route
-  legs = List.filled_by(route.size, leg => leg)
   match scenario {
     :whole_trip => {
       loads = @plan.snowmobiles.map(each => Amount {
@@ -219,25 +245,21 @@ fn Case.model_responses(self, scenario: Scenario) -> List<Response> {
       [Response { action: :travel, amounts }]
     }
     :leg(leg) => {
-      obstacle = @first_obstacle([leg], @minutes_for(leg), makes_stops: true)
+      obstacle = @first_obstacle([leg], @minutes_before(leg), makes_stops: true)
       [Response { action: :travel, amounts: @skill_figures(route[leg].skills), obstacle }]
     }
     :loss(leg, lost) => {
       done = route[..leg + 1]
       back = Response {
         action: :turn_back,
-        amounts: @travel_figures(2 * metres_for(done), lost, metres_for(done)),
-        obstacle: @first_obstacle(
-          legs[..leg + 1].reversed(),
-          @minutes_for(done.size),
-          makes_stops: false,
-        ),
+        amounts: @travel_figures(@metres_to_camp(leg)[0], lost, metres_for(done)),
+        obstacle: @first_obstacle(@way_back(leg), @minutes_for(done.size), makes_stops: false),
       }
 
       on = Response {
         action: :go_on,
-        amounts: @travel_figures(metres_for(route), lost, metres_for(done)),
-        obstacle: @first_obstacle(legs[leg..], @minutes_for(leg), makes_stops: true),
+        amounts: @travel_figures(@metres_to_camp(leg)[1], lost, metres_for(done)),
+        obstacle: @first_obstacle(@way_on(leg), @minutes_before(leg), makes_stops: true),
       }
 
       [back, on, @sheltering(leg, lost, @policy.reserves.rescue_days)]
@@ -366,7 +388,7 @@ test "a return lacks fuel just when it could run dry, whichever cans were opened
   for finding in case.review().findings {
     :loss(leg, lost) = finding.scenario else continue
     so_far = metres_for(case.plan.route[..leg + 1])
-    for n, to_camp in [2 * so_far, metres_for(case.plan.route)] {
+    for n, to_camp in case.metres_to_camp(leg) {
       metres = to_camp + case.policy.reserves.range_km.units
 
       // With no distance left, it's a loss earlier on the leg that decides.
@@ -421,7 +443,7 @@ test "a response that works at a leg's end works halfway along it" (seed: u64) {
   at_leg = Int(seed % u64(plan.route.size))
   whole = plan.route[at_leg]
   half = Leg { ..whole, km: whole.km.div(2, :down), drive_minutes: whole.drive_minutes / 2 }
-  var route: List<Leg> = plan.route[..at_leg] + [Leg { ..half, stop_minutes: 0 }]
+  var route: List<Leg> = plan.route[..at_leg] + [Leg { ..half, to: "Halfway", stop_minutes: 0 }]
   route.push(Leg { ..whole, km: whole.km - half.km, drive_minutes: half.drive_minutes })
   route.extend(plan.route[at_leg + 1..])
 

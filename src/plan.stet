@@ -56,7 +56,7 @@ pub data Leg {
   to: Name,
   km: PositiveQuantity,
   drive_minutes: PositiveCount,
-  stop_minutes: Count = 0,  // The last leg's is ignored, since the trip ends on reaching camp.
+  stop_minutes: Count = 0,  // A stop at camp only puts off the next leg, if there is one.
   skills: SkillCounts = Map(),
   forecast: Forecast? = none,
 }

@@ -3,7 +3,7 @@
 import time
 import ./finding { Finding }
 import ./fuel { exact_top_up, left_in_cans }
-import ./plan { Snowmobile }
+import ./plan { Plan, Snowmobile }
 import ./review { Review }
 import ./rules
 import ./units { Name }
@@ -59,6 +59,8 @@ pub proof fn no_reserve_day_relies_on_a_lost_sled(review: Review, finding: Findi
     days * people * rations.food_kg_per_person_day.units <= food
       and days * people * rations.stove_litres_per_person_day.units <= stove_fuel
   }
+
+  if finding.scenario is :loss(leg, _) { prove rules.minutes_through(review.trip.plan, leg) >= 0 }
 }
 
 // Nobody is sent onto a leg that takes a skill, if everyone's training in it lapses on the way.
@@ -77,20 +79,25 @@ pub proof fn no_leg_relies_on_lapsed_training(review: Review, leg: Size, skill: 
 
   prove rules.is_part_of(review.trip, :leg(leg))
   spec due_back =
-    review.trip.schedule.departure + rules.minutes_through(plan.route, plan.route.size - 1) * 1m
+    review.trip.schedule.departure + rules.minutes_through(plan, plan.route.size - 1) * 1m
   prove review.trip.schedule.stages[leg].window.until <= due_back
   prove day <= time.date(due_back)
 }
 
-// Turning back crosses the legs up to the loss, and going on crosses those from it.
+// The party takes leg `later` with or after leg `earlier`, and isn't at camp in between.
+spec fn stays_out(plan: Plan, earlier: Int, later: Int) -> Bool {
+  earlier <= later and every leg in earlier..later { plan.route[leg].to != plan.camp }
+}
+
+// Turning back crosses the legs from camp up to the loss, and going on those from it to camp.
 pub proof fn no_return_lacks_a_current_forecast(review: Review, finding: Finding, crossed: Size) {
   require review.findings.has(finding), crossed < review.trip.plan.route.size
 
   spec now = review.trip.schedule.reviewed
   claim if finding.scenario is :loss(leg, _) {
     every response in finding.responses {
-      is_crossed = (response.action is :turn_back and crossed <= leg)
-        or (response.action is :go_on and crossed >= leg)
+      is_crossed = (response.action is :turn_back and stays_out(review.trip.plan, crossed, leg))
+        or (response.action is :go_on and stays_out(review.trip.plan, leg, crossed))
       if response.works() and is_crossed {
         review.trip.plan.route[crossed].forecast is some(forecast)
           and forecast.issued <= now
@@ -102,15 +109,14 @@ pub proof fn no_return_lacks_a_current_forecast(review: Review, finding: Finding
 
   if finding.scenario is :loss(leg, lost) {
     trip = review.trip
-    if crossed <= leg and rules.can_turn_back(trip, leg, lost) {
+    if stays_out(trip.plan, crossed, leg) and rules.can_turn_back(trip, leg, lost) {
       prove rules.is_open_to_recross(trip, crossed, leg)
       prove rules.driving_minutes_of(trip.plan.route[crossed..leg + 1]) >= 0
     }
 
-    if crossed >= leg and rules.can_go_on(trip, leg, lost) {
+    if stays_out(trip.plan, leg, crossed) and rules.can_go_on(trip, leg, lost) {
       prove rules.is_open(trip, crossed)
-      prove rules.minutes_through(trip.plan.route, leg)
-        <= rules.minutes_through(trip.plan.route, crossed)
+      prove rules.minutes_through(trip.plan, leg) <= rules.minutes_through(trip.plan, crossed)
       prove trip.schedule.stages[leg].window.until <= trip.schedule.stages[crossed].window.until
     }
   }
@@ -149,18 +155,30 @@ pub proof fn nobody_sets_out_without_a_seat_or_the_fuel(review: Review, driven: 
   }
 }
 
-pub proof fn no_return_runs_dry_or_uses_a_lost_can(review: Review, finding: Finding, driven: Size) {
+pub proof fn no_return_runs_dry_or_uses_a_lost_can(
+  review: Review,
+  finding: Finding,
+  driven: Size,
+  crossed: Size,
+) {
   require review.findings.has(finding), driven < review.trip.plan.snowmobiles.size
+  require crossed < review.trip.plan.route.size
 
   spec all = review.trip.plan.snowmobiles
   spec route = review.trip.plan.route
   claim if finding.scenario is :loss(leg, lost) and driven != lost {
     cans = all.sum(each => each.sled.fuel_litres.units) - all[lost].sled.fuel_litres.units
+    out = route[..leg + 1].sum(each => each.km.units)
     every response in finding.responses {
       not response.works() or match response.action {
-        :turn_back =>
-          not runs_dry(all[driven], cans, 2 * route[..leg + 1].sum(each => each.km.units))
-        :go_on => not runs_dry(all[driven], cans, route.sum(each => each.km.units))
+        :turn_back => not stays_out(review.trip.plan, crossed, leg)
+          or not runs_dry(
+            all[driven],
+            cans,
+            out + route[crossed..leg + 1].sum(each => each.km.units),
+          )
+        :go_on => not stays_out(review.trip.plan, leg, crossed)
+          or not runs_dry(all[driven], cans, route[..crossed + 1].sum(each => each.km.units))
         :shelter => true
         :travel => false
       }
@@ -174,13 +192,19 @@ pub proof fn no_return_runs_dry_or_uses_a_lost_can(review: Review, finding: Find
     prove left[at] == all[driven]
     prove left.sum(each => each.sled.fuel_litres.units)
       == all.sum(each => each.sled.fuel_litres.units) - all[lost].sled.fuel_litres.units
-    if rules.can_turn_back(review.trip, leg, lost) {
-      back = 2 * rules.metres_of(route[..leg + 1])
-      cans_that_last_feed_each(left, at, back, back + reserve)
+    if stays_out(review.trip.plan, crossed, leg) and rules.can_turn_back(review.trip, leg, lost) {
+      back = rules.metres_of(route[..leg + 1]) + rules.metres_of(route[crossed..leg + 1])
+      cans_that_last_feed_each(
+        left,
+        at,
+        back,
+        rules.metres_turning_back(review.trip, leg) + reserve,
+      )
     }
 
-    if rules.can_go_on(review.trip, leg, lost) {
-      cans_that_last_feed_each(left, at, rules.metres_of(route), rules.metres_of(route) + reserve)
+    if stays_out(review.trip.plan, leg, crossed) and rules.can_go_on(review.trip, leg, lost) {
+      on = rules.metres_of(route[..crossed + 1])
+      cans_that_last_feed_each(left, at, on, rules.metres_going_on(review.trip, leg) + reserve)
     }
   }
 }
@@ -195,8 +219,8 @@ pub proof fn no_reserve_day_outlasts_the_supplies(review: Review, finding: Findi
       and finding.reserve_days is some(days)
       and days > 0 {
     route = review.trip.plan.route
-    after_the_trip = if leg == route.size - 1 { route[leg].stop_minutes } else { 0 }
-    out = route[..leg + 1].sum(each => each.drive_minutes + each.stop_minutes) - after_the_trip
+    at_camp = if route[leg].to == review.trip.plan.camp { route[leg].stop_minutes } else { 0 }
+    out = route[..leg + 1].sum(each => each.drive_minutes + each.stop_minutes) - at_camp
     person_minutes = review.trip.plan.people.size * (out + days * 1440)
     person_minutes * rations.food_kg_per_person_day.units
         <= 1440 * all.sum(each => each.sled.food_kg.units)
@@ -209,7 +233,7 @@ pub proof fn no_reserve_day_outlasts_the_supplies(review: Review, finding: Findi
       and days > 0 {
     left = if finding.scenario is :loss(_, lost) { rules.survivors(review.trip, lost) } else { all }
     people = review.trip.plan.people.size
-    minutes = rules.minutes_through(review.trip.plan.route, leg) + days * 1440
+    minutes = rules.minutes_through(review.trip.plan, leg) + days * 1440
     more_lasts_too(
       people,
       minutes,

@@ -2,8 +2,8 @@
 import time
 import ./finding { Finding, Response, Scenario }
 import ./fuel { exact_top_up, left_in_cans, need_no_cans }
-import ./plan { Leg, Snowmobile }
-import ./schedule { Window }
+import ./plan { Leg, Plan, Snowmobile }
+import ./schedule { Outing, Window }
 import ./shelter { are_whole_days_left, can_wait }
 import ./trip { Trip }
 import ./units { SkillCounts }
@@ -13,12 +13,25 @@ pub spec fn metres_of(legs: [Leg]) -> Int { legs.sum(leg => leg.km.units) }
 
 pub spec fn minutes_of(legs: [Leg]) -> Int { legs.sum(leg => leg.drive_minutes + leg.stop_minutes) }
 
-// From departure until the stop at the end of a leg is over, or until the last leg reaches camp.
-pub spec fn minutes_through(route: [Leg], leg: Int) -> Int {
-  minutes_of(route[..leg + 1]) - if leg == route.size - 1 { route[leg].stop_minutes } else { 0 }
+// From departure until the stop at the end of a leg is over, or until it reaches camp.
+pub spec fn minutes_through(plan: Plan, leg: Int) -> Int {
+  at_camp = if plan.route[leg].to == plan.camp { plan.route[leg].stop_minutes } else { 0 }
+  minutes_of(plan.route[..leg + 1]) - at_camp
 }
 
 pub spec fn driving_minutes_of(legs: [Leg]) -> Int { legs.sum(leg => leg.drive_minutes) }
+
+pub spec fn outing(trip: Trip, leg: Int) -> Outing { trip.schedule.stages[leg].outing }
+
+// How far a party has driven by the time that it's at camp, if it turns back at the end of a leg.
+pub spec fn metres_turning_back(trip: Trip, leg: Int) -> Int {
+  route = trip.plan.route
+  metres_of(route[..leg + 1]) + metres_of(route[outing(trip, leg).first..leg + 1])
+}
+
+pub spec fn metres_going_on(trip: Trip, leg: Int) -> Int {
+  metres_of(trip.plan.route[..outing(trip, leg).last + 1])
+}
 
 pub spec fn survivors(trip: Trip, lost: Int) -> [Snowmobile] {
   trip.plan.snowmobiles[..lost] + trip.plan.snowmobiles[lost + 1..]
@@ -71,7 +84,7 @@ spec fn has_right_reserve_days(trip: Trip, finding: Finding) -> Bool {
 }
 
 spec fn are_days_left(trip: Trip, days: Int?, snowmobiles: [Snowmobile], leg: Int) -> Bool {
-  minutes_out = minutes_through(trip.plan.route, leg)
+  minutes_out = minutes_through(trip.plan, leg)
   days is some(count)
     and are_whole_days_left(
       count, snowmobiles, trip.plan.people.size, trip.policy.reserves, minutes_out,
@@ -89,15 +102,15 @@ pub spec fn can_turn_back(trip: Trip, leg: Int, lost: Int) -> Bool {
   can_carry(
     trip,
     survivors(trip, lost),
-    2 * so_far,
+    metres_turning_back(trip, leg),
     exact_top_up(trip.plan.snowmobiles[lost], so_far),
-  ) and every behind in 0..leg + 1 { is_open_to_recross(trip, behind, leg) }
+  ) and every behind in outing(trip, leg).first..leg + 1 { is_open_to_recross(trip, behind, leg) }
 }
 
 pub spec fn can_go_on(trip: Trip, leg: Int, lost: Int) -> Bool {
   poured_away = exact_top_up(trip.plan.snowmobiles[lost], metres_of(trip.plan.route[..leg + 1]))
-  can_carry(trip, survivors(trip, lost), metres_of(trip.plan.route), poured_away)
-    and every ahead in leg..trip.plan.route.size { is_open(trip, ahead) }
+  can_carry(trip, survivors(trip, lost), metres_going_on(trip, leg), poured_away)
+    and every ahead in leg..outing(trip, leg).last + 1 { is_open(trip, ahead) }
 }
 
 pub spec fn can_await_rescue(trip: Trip, leg: Int, lost: Int) -> Bool {
@@ -119,7 +132,7 @@ pub spec fn can_carry(
 }
 
 pub spec fn can_shelter(trip: Trip, snowmobiles: [Snowmobile], leg: Int, days: Int) -> Bool {
-  minutes_out = minutes_through(trip.plan.route, leg)
+  minutes_out = minutes_through(trip.plan, leg)
   can_wait(snowmobiles, trip.plan.people.size, trip.policy.reserves, minutes_out, days)
 }
 
@@ -129,9 +142,9 @@ pub spec fn has_skills(trip: Trip, required: SkillCounts) -> Bool {
 
 // How many people have a course in the skill that's valid through the date when they're due back.
 pub spec fn trained(trip: Trip, skill: Str) -> Int {
-  route = trip.plan.route
-  due_back = time.date(trip.schedule.departure + minutes_through(route, route.size - 1) * 1m)
-  trip.plan.people.count(person => any course in person.training {
+  plan = trip.plan
+  due_back = time.date(trip.schedule.departure + minutes_through(plan, plan.route.size - 1) * 1m)
+  plan.people.count(person => any course in person.training {
     course.skill == skill and not (course.valid_through is some(last_day) and last_day < due_back)
   })
 }
@@ -142,6 +155,7 @@ pub spec fn is_open(trip: Trip, leg: Int) -> Bool {
 
 pub spec fn is_open_to_recross(trip: Trip, leg: Int, turning_on: Int) -> Bool {
   stages = trip.schedule.stages
+  if not (0 <= leg <= turning_on < stages.size) { return false }
   until =
     stages[turning_on].window.until + driving_minutes_of(trip.plan.route[leg..turning_on + 1]) * 1m
   is_open_during(trip, leg, Window { from: stages[leg].window.from, until })

@@ -17,7 +17,7 @@ pub type Trip {
   pub readonly plan: Plan,
   pub readonly schedule: Schedule,
 }
-  claim follows(@schedule.stages, @plan.route, @schedule.departure)
+  claim follows(@schedule.stages, @plan, @schedule.departure)
   claim @schedule.reviewed <= @schedule.departure
 
 pub fn Trip.new(policy: Policy, plan: Plan, now: Moment) -> Trip {
@@ -113,15 +113,18 @@ fn Trip.loss(self, leg: Size, lost: Size) -> Finding {
   stage = @schedule.stages[leg]
   survivors = @plan.snowmobiles[..lost] + @plan.snowmobiles[lost + 1..]
   poured_away = fuel.top_up(@plan.snowmobiles[lost], stage.metres_from_start)
+  first = stage.outing.first
+  left_camp_at = if first == 0 { 0 } else { @schedule.stages[first - 1].metres_from_start }
   turn_back = Response {
     action: :turn_back,
-    amounts: @transport(survivors, 2 * stage.metres_from_start, poured_away),
+    amounts: @transport(survivors, 2 * stage.metres_from_start - left_camp_at, poured_away),
     obstacle: @obstacle_behind(leg),
   }
 
+  into_camp = @schedule.stages[stage.outing.last]
   go_on = Response {
     action: :go_on,
-    amounts: @transport(survivors, @schedule.last_stage().metres_from_start, poured_away),
+    amounts: @transport(survivors, into_camp.metres_from_start, poured_away),
     obstacle: @obstacle_ahead(leg),
   }
 
@@ -187,9 +190,11 @@ pub fn Trip.trained_in(self, skill: Str) -> Int {
 
 // A party that goes on keeps to its schedule. That includes the rest of the leg that it's on.
 fn Trip.obstacle_ahead(self, from_leg: Size) -> Obstacle? {
-  claim (result is none) == every leg in from_leg..@plan.route.size { rules.is_open(self, leg) }
+  require from_leg < @plan.route.size
+  claim (result is none)
+    == every leg in from_leg..rules.outing(self, from_leg).last + 1 { rules.is_open(self, leg) }
 
-  for leg in from_leg..@plan.route.size {
+  for leg in from_leg..@schedule.stages[from_leg].outing.last + 1 {
     if @obstacle(leg, @schedule.stages[leg].window) is some(obstacle) { return obstacle }
   }
 
@@ -200,12 +205,13 @@ fn Trip.obstacle_ahead(self, from_leg: Size) -> Obstacle? {
 // from when the party first sets out on that leg until the latest that it could be back across it.
 fn Trip.obstacle_behind(self, from_leg: Size) -> Obstacle? {
   require from_leg < @plan.route.size
-  claim (result is none)
-    == every leg in 0..from_leg + 1 { rules.is_open_to_recross(self, leg, from_leg) }
+  claim (result is none) == every leg in rules.outing(self, from_leg).first..from_leg + 1 {
+    rules.is_open_to_recross(self, leg, from_leg)
+  }
 
   turning = @schedule.stages[from_leg].window.until
   var minutes = 0
-  for leg in reverse 0..from_leg + 1 {
+  for leg in reverse @schedule.stages[from_leg].outing.first..from_leg + 1 {
     // This is the time that it has taken to drive back this far.
     invariant minutes == rules.driving_minutes_of(@plan.route[leg..from_leg + 1])
 

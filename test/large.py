@@ -35,6 +35,7 @@ sled = dict.fromkeys(
 )
 capacities = dict.fromkeys(["seats", "tank_litres", "litres_per_100_km", "max_tow_kg"], LIMIT)
 leg = dict.fromkeys(["km", "drive_minutes", "stop_minutes"], LIMIT)
+waypoints = [f"W{n}" for n in range(1, LEGS)] + ["Camp"]
 
 
 def review(departure):
@@ -43,7 +44,7 @@ def review(departure):
         "departure": departure,
         "people": [{"name": f"P{n}", "training": [{"skill": "snowmobile"}]} for n in range(PEOPLE)],
         "snowmobiles": [{"name": f"S{n}", "sled": sled, **capacities} for n in range(SNOWMOBILES)],
-        "route": [{"to": "Camp", "forecast": forecast, **leg}] * LEGS,
+        "route": [{"to": to, "forecast": forecast, **leg} for to in waypoints],
     }
     for name, contents in [("policy.json", policy), ("plan.json", plan)]:
         with open(name, "w") as file:
