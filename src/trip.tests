@@ -43,6 +43,12 @@ test "the ordinary trip needs seats, drivers, fuel and sleds that can be towed" 
     == [(:seats, 1), (:drivers, 1), (:fuel, 500), (:towing("Blue"), 1000)]
 }
 
+test "a sled is too heavy if its contents are, whatever weight is given for it" {
+  var plan = radar_trip()
+  plan.snowmobiles[red].sled.food_kg = 500  // It's said to weigh 220 kg, and Red can tow 300.
+  expect not examine(plan, :whole_trip).passes()
+}
+
 test "training has to last until the party is due back" {
   var plan = radar_trip()
   plan.departure = at("15:59")
