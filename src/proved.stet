@@ -122,6 +122,21 @@ pub proof fn no_return_lacks_a_current_forecast(review: Review, finding: Finding
   }
 }
 
+// Petrol weighs at least 0.7 kg a litre, and stove fuel at least 0.5 kg, even if it's propane.
+pub proof fn no_plan_relies_on_more_than_can_be_towed(review: Review, driven: Size) {
+  require driven < review.trip.plan.snowmobiles.size
+
+  spec limit = review.trip.plan.snowmobiles[driven].max_tow_kg.units
+  spec sled = review.trip.plan.snowmobiles[driven].sled
+  claim if review.meets_policy() {
+    sled.loaded_kg.units <= limit
+      and 10 * sled.food_kg.units + 7 * sled.fuel_litres.units + 5 * sled.stove_litres.units
+        <= 10 * limit
+  }
+
+  prove rules.is_part_of(review.trip, :whole_trip)
+}
+
 // Even with all of `cans` to itself, it would run dry before it had gone this far.
 spec fn runs_dry(snowmobile: Snowmobile, cans: Int, metres: Int) -> Bool {
   (snowmobile.tank_litres.units + cans) * 1000 < metres * snowmobile.litres_per_100_km.units
