@@ -26,7 +26,7 @@
    enough to put right all but the weather, or else the report says that it won't be.
    - Enough means that once it's added to the plan's own snowmobiles and people, every scenario passes
      but for the legs that their forecasts close. Fuel goes in cans, training goes to people who lack
-     it and lasts until they're due back, and each sled's `loaded_kg` stays as it was.
+     it and lasts until they're due back, and any sled that's made heavier can still be towed.
    - The report says that it won't be enough exactly when the plan has a lone snowmobile, or fewer
      people than it needs drivers or people with some one skill. No packing or training mends those.
 8. No amount that's reported missing is more than is needed: some scenario would still fail with any
@@ -60,6 +60,7 @@
 - The lines of what's missing can overlap. Food that's added for a loss also counts in a storm, a
   seat that's added for one leg may make the food for another needless, and the drivers' training is
   listed twice if the policy also asks for it as a skill.
-- A sled's `loaded_kg` is taken as weighed, and isn't checked against its contents.
+- A sled weighs its `loaded_kg`, or what its food and fuel weigh if that's more, at 0.7 kg for a litre
+  of fuel and 0.5 kg for one of stove fuel. Those are the lightest that they can be.
 - No number is over 10,000. Quantities have up to three decimal places, and temperatures and
   consumption have one. Unknown and repeated fields are refused.

@@ -70,6 +70,7 @@ and [src/proved.stet](src/proved.stet) states the harms apart from it.
 - A plan doesn't pass if any leg lacks a current forecast, and nor does a return over such a leg.
 - No trip or return passes without a seat for each person on the snowmobiles that are left, and the
   fuel for each of those to reach camp with its reserve.
+- No plan passes with a sled that's too heavy to tow, by its given weight or by its food and fuel.
 - Nothing on a lost sled counts toward fuel, shelter or reserve days.
 - Reserve days are the whole days that both the food and the stove fuel would last.
 - A person counts as trained exactly when they have a course that lasts until they're due back.
@@ -78,7 +79,7 @@ and [src/proved.stet](src/proved.stet) states the harms apart from it.
 - The weakest point is the scenario whose best way out covers the smallest share of a need, going by
   those figures, and the first of any that tie. It fails exactly when the plan does.
 - The list of what's missing gives the most that any scenario's nearest way out lacks of each thing.
-- If all of that is added to the plan's own snowmobiles and people, and nothing else changes, every
+- If all of that is added to the plan's own snowmobiles and people, without overloading a sled, every
   scenario passes but for legs that their forecasts close ([src/mended.stet](src/mended.stet)).
 - A plan that's said to need a second snowmobile or more people doesn't pass.
 

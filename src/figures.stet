@@ -83,7 +83,7 @@ spec fn is_towing_figure(amount: Amount, snowmobile: Snowmobile) -> Bool {
   amount.resource is :towing(name)
     and name == snowmobile.name
     and amount.have == snowmobile.max_tow_kg.units
-    and amount.need == snowmobile.sled.loaded_kg.units
+    and amount.need == snowmobile.sled.grams()
 }
 
 pub spec fn are_skill_figures(trip: Trip, amounts: [Amount], required: SkillCounts) -> Bool {

@@ -10,7 +10,8 @@ import ./rules { is_open, is_passed, survivors, trained }
 import ./trip { Trip }
 import ./units { SkillCounts }
 
-// The same journey, with as many people, and the same tanks, engines and sled weights.
+// The same journey, with as many people, and the same tanks and engines. Any sled that's heavier
+// than it was can be towed.
 spec fn is_same_journey(before: Trip, after: Trip) -> Bool {
   identical(after.policy, before.policy)
     and identical(after.plan.route, before.plan.route)
@@ -24,7 +25,7 @@ spec fn are_alike(before: [Snowmobile], after: [Snowmobile]) -> Bool {
   after.size == before.size and every n in 0..before.size {
     after[n].tank_litres == before[n].tank_litres
       and after[n].litres_per_100_km == before[n].litres_per_100_km
-      and after[n].sled.loaded_kg == before[n].sled.loaded_kg
+      and after[n].sled.grams() <= max(before[n].sled.grams(), after[n].max_tow_kg.units)
   }
 }
 
@@ -116,7 +117,7 @@ proof fn departure_is_mended(before: Trip, after: Trip, amounts: [Amount]) {
   // The skills come after the three amounts for travel, and one for each sled.
   skills_are_mended(before, after, amounts[3 + count..], before.policy.party_skills)
   prove every n in 0..count {
-    after.plan.snowmobiles[n].sled.loaded_kg <= after.plan.snowmobiles[n].max_tow_kg
+    after.plan.snowmobiles[n].sled.grams() <= after.plan.snowmobiles[n].max_tow_kg.units
   } by {
     prove has_more(
       before,

@@ -104,6 +104,11 @@ fn Case.gets_home(self, metres: Int, lost: Int = -1, lost_after_metres: Int = 0)
   seats >= @plan.people.size and drivers >= 0 and (cans >= 0 or not needs_cans)
 }
 
+fn grams_to_tow(sled: Sled) -> Int {
+  tenths = 10 * sled.food_kg.units + 7 * sled.fuel_litres.units + 5 * sled.stove_litres.units
+  if tenths > 10 * sled.loaded_kg.units { (tenths + 9) / 10 } else { sled.loaded_kg.units }
+}
+
 fn Case.sleds_without(self, lost: Int) -> List<Sled> {
   var sleds = @plan.snowmobiles.map(each => each.sled)
   if lost >= 0 { _ = sleds.remove(lost) }
@@ -151,7 +156,7 @@ fn Case.model_loss(self, leg: Int, lost: Int) -> Verdict {
 fn Case.model(self) -> List<Verdict> {
   sets_out = @gets_home(metres_for(@plan.route))
     and @has_skills(@policy.party_skills)
-    and @plan.snowmobiles.all(each => each.sled.loaded_kg <= each.max_tow_kg)
+    and @plan.snowmobiles.all(each => grams_to_tow(each.sled) <= each.max_tow_kg.units)
   var ordinary: List<Verdict> = [(:whole_trip, [sets_out], none)]
   var losses = List<Verdict>(), storms = List<Verdict>()
   sleds = @sleds_without(-1)
@@ -238,7 +243,7 @@ fn Case.model_responses(self, scenario: Scenario) -> List<Response> {
       loads = @plan.snowmobiles.map(each => Amount {
         resource: :towing(each.name),
         have: each.max_tow_kg.units,
-        need: each.sled.loaded_kg.units,
+        need: grams_to_tow(each.sled),
       })
 
       amounts = @travel_figures(metres_for(route)) + loads + @skill_figures(@policy.party_skills)
@@ -320,6 +325,12 @@ test "every figure and obstacle agrees with the model" (seed: u64) {
   for finding in case.review().findings {
     expect finding.responses == case.model_responses(finding.scenario)
   }
+}
+
+test "the load of any sled agrees with the model" (seed: u64, sled: Sled) {
+  var case = Case(seed)
+  case.plan.snowmobiles[0].sled = sled
+  expect case.review().findings[0].responses == case.model_responses(:whole_trip)
 }
 
 test "every finding agrees with the model" (seed: u64) {

@@ -51,6 +51,17 @@ pub data Sled {
   berths: Count = 0,  // A berth is a place in a tent, with a sleeping bag.
 }
 
+// These are the lightest that each can be, so that no sled is taken to weigh more than it does.
+const petrol_grams_per_litre = 700
+const stove_fuel_grams_per_litre = 500  // That's propane.
+
+// Returns the weight that's given, or that of its food and fuel if they alone weigh more.
+pub fn Sled.grams(self) -> Size {
+  fuel_milligrams =
+    @fuel_litres.units * petrol_grams_per_litre + @stove_litres.units * stove_fuel_grams_per_litre
+  max(@loaded_kg.units, @food_kg.units + fuel_milligrams.ceil_div(1000))
+}
+
 // The drive to a waypoint, and the stop there.
 pub data Leg {
   to: Name,

@@ -94,7 +94,7 @@ spec fn are_days_left(trip: Trip, days: Int?, snowmobiles: [Snowmobile], leg: In
 pub spec fn can_set_out(trip: Trip) -> Bool {
   can_carry(trip, trip.plan.snowmobiles, metres_of(trip.plan.route), 0)
     and has_skills(trip, trip.policy.party_skills)
-    and every each in trip.plan.snowmobiles { each.sled.loaded_kg <= each.max_tow_kg }
+    and every each in trip.plan.snowmobiles { each.sled.grams() <= each.max_tow_kg.units }
 }
 
 pub spec fn can_turn_back(trip: Trip, leg: Int, lost: Int) -> Bool {

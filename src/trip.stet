@@ -169,7 +169,7 @@ fn towing(snowmobile: Snowmobile) -> Amount {
   Amount {
     resource: :towing(snowmobile.name),
     have: snowmobile.max_tow_kg.units,
-    need: snowmobile.sled.loaded_kg.units,
+    need: snowmobile.sled.grams(),
   }
 }
 
