@@ -70,6 +70,18 @@ test "a list of what's missing says when it won't be enough" {
     """)
 }
 
+test "a list of what's missing says that it may overload a sled" {
+  var plan = radar_trip()
+  plan.snowmobiles[1].sled.loaded_kg = 250  // That's all that Blue can tow.
+  plan.snowmobiles[1].sled.food_kg = 5.5
+  expect report_on(plan).contains("""
+    Missing:
+      food: 0.1 kg more, not on Red or its sled
+      That adds weight. Review the plan again with each sled's new loaded_kg.
+
+    """)
+}
+
 test "every kind of shortage is given in its own words and unit" {
   var plan = radar_trip()
   plan.route = [Leg { ..plan.route[0], to: "Camp", drive_minutes: 120 }]
