@@ -4,6 +4,7 @@ import ./amount { Resource }
 import ./finding { Finding }
 import ./generated { Case }
 import ./plan { Training }
+import ./report
 import ./review { Shortfall }
 import ./units { Thousandths }
 
@@ -100,6 +101,21 @@ test "adding what's missing leaves only the weather, unless the party has a gap"
       finding.scenario is :leg(_) and before.findings[n].responses[0].obstacle is not none
     expect finding.passes() == not is_blocked
   }
+}
+
+test "a report asks for another review just when its list may not be enough" (seed: u64) {
+  var case = Case(seed)
+  for edit each in case.plan.snowmobiles { each.sled.loaded_kg = each.max_tow_kg }
+
+  // Whatever is put on a sled weighs something.
+  var supplied = case.with_what_is_missing()
+  for n, before in case.plan.snowmobiles {
+    edit sled = supplied.plan.snowmobiles[n].sled
+    if sled != before.sled { sled.loaded_kg += 0.001 }
+  }
+
+  expect report.render(case.review()).contains("Review the plan again")
+    == not supplied.review().shortfalls().is_empty()
 }
 
 // Whether each way out that the list was made for now lacks only what a gap in the party explains.
