@@ -29,6 +29,7 @@
      it and lasts until they're due back, and any sled that's made heavier can still be towed.
    - The report says that it won't be enough exactly when the plan has a lone snowmobile, or fewer
      people than it needs drivers or people with some one skill. No packing or training mends those.
+   - If anything on the list goes on a sled, the report asks for another review with the new weights.
 8. No amount that's reported missing is more than is needed: some scenario would still fail with any
    less of it, even given the other things that its nearest way out lacks.
 

@@ -31,9 +31,9 @@ Weakest point:
 
 If a plan fails, the report goes on to list what's missing, as in `food: 0.1 kg more, not on Red or
 its sled`, and each scenario that failed. It says so if the list won't be enough, because the party
-needs a second snowmobile or more people. `--all` lists those that passed too. Without `--at`, the
-review is as of now. The exit code is 0 for a pass, 1 for a fail, 2 for input that can't be used and
-3 if the report couldn't be written.
+needs a second snowmobile or more people, and asks for another review if the list adds weight.
+`--all` lists the scenarios that passed too. Without `--at`, the review is as of now. The exit code is
+0 for a pass, 1 for a fail, 2 for input that can't be used and 3 if the report couldn't be written.
 
 To write your own files, copy those in [examples/](examples), which use every field.
 [src/policy.stet](src/policy.stet) and [src/plan.stet](src/plan.stet) explain the fields, and show

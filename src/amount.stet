@@ -20,6 +20,13 @@ fn Resource.is_used_up(self) -> Bool {
   }
 }
 
+pub fn Resource.goes_on_a_sled(self) -> Bool {
+  match self {
+    :fuel | :berths | :stoves | :food | :stove_fuel => true
+    :seats | :drivers | :skill(_) | :towing(_) => false
+  }
+}
+
 pub data Amount { resource: Resource, have: Size, need: Size }
 
 pub fn Amount.is_enough(self) -> Bool { @have >= @need }

@@ -12,7 +12,7 @@ pub fn render(review: Review, lists_all: Bool = false) -> Text {
   plan = review.trip.plan
   lines = verdict(review)
     + weakest_point(review)
-    + section("Missing", review.shortfalls().map(each => shortfall_line(plan, each)))
+    + missing(review)
     + section(
       "That won't be enough. Review the plan again once it has",
       review.party_gaps().map(gap => gap.description),
@@ -65,6 +65,16 @@ fn weakest_point(review: Review) -> List<Text> {
   }
 
   section("Weakest point", lines)
+}
+
+fn missing(review: Review) -> List<Text> {
+  shortfalls = review.shortfalls()
+  var lines = shortfalls.map(each => shortfall_line(review.trip.plan, each))
+  if shortfalls.any(each => each.resource.goes_on_a_sled()) {
+    lines.push("That adds weight. Review the plan again with each sled's new loaded_kg.")
+  }
+
+  section("Missing", lines)
 }
 
 fn section(title: Str, lines: [Text]) -> List<Text> {

@@ -38,6 +38,7 @@ test "a plan that fails" {
       towing capacity of Red: 0.5 kg more
       people trained in crevasse rescue: 1 more
       food: 0.1 kg more, not on Red or its sled
+      That adds weight. Review the plan again with each sled's new loaded_kg.
 
     Failed scenarios:
       Ordinary trip: FAILS
@@ -111,6 +112,7 @@ test "every kind of shortage is given in its own words and unit" {
       stoves: 1 more
       food: 7.4 kg more
       stove fuel: 2.313 L more
+      That adds weight. Review the plan again with each sled's new loaded_kg.
 
     Failed scenarios:
       Ordinary trip: FAILS
