@@ -27,6 +27,12 @@ test "a plan that makes no sense is refused" {
     == `"snowmobiles[0].sled.food_kg": must have at most 3 digits after the point`
 }
 
+test "someone can't be listed twice under names that only differ invisibly" {
+  pasted = each(`Chen Li\u200b`, `\ufeff Chen Li`, `Ch\u00aden Li`, `Chen\u00a0Li`, `Chen  Li`)
+  expect refusal(`"Chen"`, `"Chen Li" }, { "name": "` + pasted + `"`)
+    == `"people": needs at least one person, and a different name for each`
+}
+
 test "a requirement can't be lost by misspelling or repeating it" {
   expect refusal(`"skills"`, `"skils"`)
     == `"route[1]": line 49: skils isn't allowed here. Did you mean skills?`
