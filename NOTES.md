@@ -63,5 +63,7 @@
   listed twice if the policy also asks for it as a skill.
 - A sled weighs its `loaded_kg`, or what its food and fuel weigh if that's more, at 0.7 kg for a litre
   of fuel and 0.5 kg for one of stove fuel. Those are the lightest that they can be.
+- Two people, or two snowmobiles, are refused if their names differ only in case, in spacing or in
+  characters that aren't shown.
 - No number is over 10,000. Quantities have up to three decimal places, and temperatures and
   consumption have one. Unknown and repeated fields are refused.

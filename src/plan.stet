@@ -88,5 +88,11 @@ pub Plan is Json
 pub fn Plan.from_json(source: [u8]) -> Plan { json.decode_strict<Plan>(source) }
 
 fn are_distinct(names: [Name]) -> Bool {
-  Set.of(names.map(name => unicode.name_key(name))).size == names.size
+  Set.of(names.map(name => visible_key(name))).size == names.size
+}
+
+// Names share a key if they differ only in case, in spacing or in characters that aren't shown.
+fn visible_key(name: Str) -> Text {
+  visible = unicode.split_where(name, unicode.is_default_ignorable).join("")
+  unicode.name_key(unicode.words(visible).join(" "))
 }
