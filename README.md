@@ -41,25 +41,24 @@ which can be left out.
 
 ## Call it
 
-From a module in src/:
+Add it to your project with `stet add FOLDER camp/departure_review`, where FOLDER is this one.
 
 ```stet
-import ./plan { Plan }
-import ./policy { Policy }
-import ./review { Review }
+import camp/departure_review { Plan, Policy, Review }
 
 pub fn advise(policy_json: [u8], plan_json: [u8], now: Moment) {
   review = Review(Policy.from_json(policy_json), Plan.from_json(plan_json), now)
   Console.print("passes: {review.meets_policy()}, weakest: {review.weakest().scenario}")
   for shortfall in review.shortfalls() {
-    Console.print("{shortfall.resource}: {shortfall.missing}")  // in millilitres, grams or a count
+    if shortfall.resource is :fuel { Console.print("{shortfall.missing} mL of fuel is missing") }
   }
 }
 ```
 
 `review.party_gaps()` is empty unless the party needs a second snowmobile or more people.
-`review.findings` has every scenario's figures, and `report.render(review)` gives the text above.
-The library reads no files and no clock.
+`review.findings` has every scenario's figures, and `departure_review.render(review)` gives the text
+above. [departure_review.stet](departure_review.stet) lists the other types. The library
+reads no files and no clock.
 
 ## What's proved
 

@@ -85,7 +85,7 @@ pub data Forecast {
 pub Plan is Json
 
 // Reads a plan from JSON. An unknown field is refused, since it may be a misspelled requirement.
-pub fn Plan.from_json(source: [u8]) -> Plan { json.decode_strict<Plan>(source) }
+pub fn Plan.from_json(source: [u8]) -> Plan fails json.Error { json.decode_strict<Plan>(source) }
 
 fn are_distinct(names: [Name]) -> Bool {
   Set.of(names.map(name => visible_key(name))).size == names.size

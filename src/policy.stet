@@ -29,4 +29,6 @@ pub data Reserves {
 pub Policy is Json
 
 // Reads a policy from JSON. An unknown field is refused, since it may be a misspelled rule.
-pub fn Policy.from_json(source: [u8]) -> Policy { json.decode_strict<Policy>(source) }
+pub fn Policy.from_json(source: [u8]) -> Policy fails json.Error {
+  json.decode_strict<Policy>(source)
+}
