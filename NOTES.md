@@ -7,12 +7,29 @@
   all of its sleds. To cover a storm while it waits for rescue, make `rescue_days` long enough.
 - **When is a forecast current?** Taken to mean that it has been issued, is no older than the policy
   allows when the party leaves camp, and covers all of the time that the party is on the leg.
+  Nothing limits a trip to a day, so a five-day trip can pass on its first morning's forecasts. The
+  alternative is to judge a forecast's age when the party reaches the leg.
 - **Which fuel cans were opened before a sled was lost?** A plan doesn't say, so the review assumes
   the worst order: every top-up, even the lost snowmobile's, came from the sleds that are left until
   their cans were empty. Snowmobiles that can get home on their own tanks don't need those cans.
+  A top-up is only what's burned. If whole cans are poured, more goes with a lost tank, and only
+  `range_km` covers that. The alternative is for a plan to give each tank's capacity.
 - **What's missing from a plan that needs another snowmobile or person?** Their own needs aren't known
-  until they're in the plan, so no list can be complete. Rule 7 used to promise one. The report now
-  says that the list won't be enough, and asks for another review.
+  until they're in the plan, so no list can be complete. The report says that the list won't be
+  enough, and asks for another review.
+- **Should the list of what's missing be the shortest one, or prefer supplies to seats?** It mends each
+  scenario's nearest way out. So it can ask for a seat where a berth would do, or for food for one leg
+  and a seat for the next, where the seat alone would do. The alternative is to choose one way out for
+  each lost snowmobile.
+- **May a party abandon a working snowmobile?** Every one that's left has to be driven home, so a
+  return can fail for fuel though one of them could carry everyone. The alternative is to pass it.
+- **Does a party restock when its route calls at camp?** It's taken to have only what it first left
+  with. To restock, review each outing as its own plan.
+- **Is weather that's close to a limit a weak point?** It only counts once it's past the limit, so wind
+  that's exactly at the limit is never named. The alternative needs a scale to compare it with supplies.
+- **What do tents, stoves and the sled itself weigh?** Only food and fuel are checked against what can
+  be towed, so a `loaded_kg` that leaves out the rest can still pass. The alternative is for the policy
+  to give those weights, which would also let the list allow for the weight of what it adds.
 
 ## Rules that must always hold
 1. Supplies on a lost sled never count toward the remaining reserves.
@@ -45,6 +62,8 @@
 - A leg's skills are checked once, in the ordinary trip, and not again for each return.
 - Cans are shared, but fuel isn't siphoned between tanks. So the fuel that a report says a party
   "has" leaves out what's in a tank that the worst-off snowmobile can't use.
+- What a report says that a party has and needs of a supply is counted from departure, and not from
+  the loss or the storm.
 - A passenger doesn't change what a snowmobile burns, so a plan gives its fully loaded rate.
 - Food and stove fuel are used at the policy's rate from departure, and what's used isn't a reserve.
   After a loss, all of it is taken to have come from the sleds that are left.

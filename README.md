@@ -74,12 +74,13 @@ and [src/proved.stet](src/proved.stet) states the harms apart from it.
 - Reserve days are the whole days that both the food and the stove fuel would last.
 - A person counts as trained exactly when they have a course that lasts until they're due back.
 - Each figure for what the party has and needs is right ([src/figures.stet](src/figures.stet)), except
-  for how much fuel it has beyond its need.
+  for how much fuel it has beyond its need, and a sled's exact weight.
 - The weakest point is the scenario whose best way out covers the smallest share of a need, going by
   those figures, and the first of any that tie. It fails exactly when the plan does.
 - The list of what's missing gives the most that any scenario's nearest way out lacks of each thing.
-- If all of that is added to the plan's own snowmobiles and people, without overloading a sled, every
-  scenario passes but for legs that their forecasts close ([src/mended.stet](src/mended.stet)).
+- If all of that is added to the plan's own snowmobiles and people, no sled is overloaded by it, and
+  nothing else changes, every scenario passes but for legs that their forecasts close
+  ([src/mended.stet](src/mended.stet)).
 - A plan that's said to need a second snowmobile or more people doesn't pass.
 
 The proofs start from a policy and a plan that have been read, and stop at the library's `Review`.
@@ -88,9 +89,10 @@ They take the standard library's calendar as given.
 ## What's only tested
 
 - How much fuel is to spare, which can decide the weakest point.
+- That a sled is never taken to weigh more than its given weight or its food and fuel.
+- That a return is only short of fuel if some order of opening the cans would leave it dry.
 - Which way out is nearest, and so that no amount on the list is more than some scenario needs.
-- That the list can be added to the plan whenever the report doesn't ask for a second snowmobile or
-  more people.
+- That the list can be added to the plan whenever the report doesn't ask for another review.
 - Which leg and hazards are named when the weather blocks a way, and the order of the scenarios.
 - That a party which can cope with a loss at the end of a leg can cope partway along it.
 - Reading the files, the report's words and printed figures, and the exit codes.
@@ -102,4 +104,4 @@ run through the built command.
 ## What's checked at run time
 
 Ranges, distinct names and a route that ends at camp are checked as a plan is read or built. Overflow
-stops the program, with no verdict.
+stops the program, with no verdict and exit code 101.

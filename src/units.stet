@@ -1,8 +1,8 @@
 // The numbers and names that a plan and a policy are written in.
 //
-// A field's name gives its unit. The limit of 10,000 is far above any day trip, and keeps the sums
-// from overflowing. Calculations use a Quantity's `units`, which are whole millilitres, grams or
-// metres, so nothing is rounded by accident.
+// A field's name gives its unit. The limit of 10,000 is far above any day trip, and a sum only
+// overflows with thousands of both legs and people or snowmobiles. Calculations use a Quantity's
+// `units`, which are whole millilitres, grams or metres, so nothing is rounded by accident.
 
 pub type Thousandths = Decimal(3)
 pub type Tenths = Decimal(1)
