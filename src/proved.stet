@@ -4,8 +4,10 @@ import time
 import ./finding { Finding }
 import ./fuel { exact_top_up, left_in_cans }
 import ./plan { Plan, Snowmobile }
+import ./policy { Reserves }
 import ./review { Review }
 import ./rules
+import ./shelter { are_whole_days_left }
 import ./units { Name }
 
 pub proof fn nobody_travels_without_a_current_forecast(review: Review, leg: Size) {
@@ -60,7 +62,29 @@ pub proof fn no_reserve_day_relies_on_a_lost_sled(review: Review, finding: Findi
       and days * people * rations.stove_litres_per_person_day.units <= stove_fuel
   }
 
-  if finding.scenario is :loss(leg, _) { prove rules.minutes_through(review.trip.plan, leg) >= 0 }
+  if finding.scenario is :loss(leg, lost) and finding.reserve_days is some(days) {
+    left = rules.survivors(review.trip, lost)
+    prove left.sum(each => each.sled.food_kg.units)
+      == all.sum(each => each.sled.food_kg.units) - all[lost].sled.food_kg.units
+    prove left.sum(each => each.sled.stove_litres.units)
+      == all.sum(each => each.sled.stove_litres.units) - all[lost].sled.stove_litres.units
+    whole_days_are_packed(days, left, people, rations, rules.minutes_through(review.trip.plan, leg))
+  }
+}
+
+proof fn whole_days_are_packed(
+  days: Int,
+  snowmobiles: [Snowmobile],
+  people: Int,
+  rations: Reserves,
+  minutes_out: Int,
+) {
+  require people > 0, minutes_out >= 0
+  require are_whole_days_left(days, snowmobiles, people, rations, minutes_out)
+  claim days * people * rations.food_kg_per_person_day.units
+    <= snowmobiles.sum(each => each.sled.food_kg.units)
+  claim days * people * rations.stove_litres_per_person_day.units
+    <= snowmobiles.sum(each => each.sled.stove_litres.units)
 }
 
 // Nobody is sent onto a leg that takes a skill, if everyone's training in it lapses on the way.
