@@ -155,7 +155,6 @@ proof fn loss_is_mended(
       rules.metres_turning_back(before, leg),
       poured_away,
     )
-    prove rules.can_turn_back(after, leg, lost)
   } else if best == finding.responses[1] {
     travel_is_mended(
       before,
@@ -165,7 +164,6 @@ proof fn loss_is_mended(
       rules.metres_going_on(before, leg),
       poured_away,
     )
-    prove rules.can_go_on(after, leg, lost)
   } else {
     shelter_is_mended(before, after, lost, best.amounts, leg, before.policy.reserves.rescue_days)
   }

@@ -64,10 +64,6 @@ pub proof fn no_reserve_day_relies_on_a_lost_sled(review: Review, finding: Findi
 
   if finding.scenario is :loss(leg, lost) and finding.reserve_days is some(days) {
     left = rules.survivors(review.trip, lost)
-    prove left.sum(each => each.sled.food_kg.units)
-      == all.sum(each => each.sled.food_kg.units) - all[lost].sled.food_kg.units
-    prove left.sum(each => each.sled.stove_litres.units)
-      == all.sum(each => each.sled.stove_litres.units) - all[lost].sled.stove_litres.units
     whole_days_are_packed(days, left, people, rations, rules.minutes_through(review.trip.plan, leg))
   }
 }
