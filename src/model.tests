@@ -377,13 +377,15 @@ fn drain(edit litres: Quantity, millilitres: Int) -> Int {
 
 // Follows the fuel up to a loss after `so_far` metres, and then on until `metres` have been driven.
 fn Case.runs_dry(self, lost: Int, so_far: Int, metres: Int, opens_lost_cans_first: Bool) -> Bool {
-  var poured = 0, still_to_pour = 0
+  var poured = 0, still_to_pour = 0, empties_a_tank = false
   for n, each in @plan.snowmobiles {
     rate = each.litres_per_100_km.units
     by_loss = max((so_far * rate).ceil_div(1000) - each.tank_litres.units, 0)
     by_end = max((metres * rate).ceil_div(1000) - each.tank_litres.units, 0)
     poured += by_loss
-    if n != lost { still_to_pour += by_end - by_loss }
+    if n == lost { continue }
+    still_to_pour += by_end - by_loss
+    if by_end > 0 { empties_a_tank = true }
   }
 
   if opens_lost_cans_first {
@@ -391,23 +393,31 @@ fn Case.runs_dry(self, lost: Int, so_far: Int, metres: Int, opens_lost_cans_firs
   }
 
   cans = @sleds_without(lost).sum(sled => sled.fuel_litres.units)
-  still_to_pour > cans - min(poured, cans)
+  if poured > cans { empties_a_tank } else { still_to_pour > cans - poured }
+}
+
+fn Case.lacks_fuel_just_when_it_could_run_dry(self) -> Bool {
+  for finding in @review().findings {
+    :loss(leg, lost) = finding.scenario else continue
+    so_far = metres_for(@plan.route[..leg + 1])
+    for n, to_camp in @metres_to_camp(leg) {
+      metres = to_camp + @policy.reserves.range_km.units
+      lacks_fuel = finding.responses[n].shortages().any(amount => amount.resource is :fuel)
+      could_run_dry = [true, false].any(lost_first => @runs_dry(lost, so_far, metres, lost_first))
+      if lacks_fuel != could_run_dry { return false }
+    }
+  }
+
+  true
 }
 
 test "a return lacks fuel just when it could run dry, whichever cans were opened" (seed: u64) {
-  case = Case(seed)
-  for finding in case.review().findings {
-    :loss(leg, lost) = finding.scenario else continue
-    so_far = metres_for(case.plan.route[..leg + 1])
-    for n, to_camp in case.metres_to_camp(leg) {
-      metres = to_camp + case.policy.reserves.range_km.units
+  expect Case(seed).lacks_fuel_just_when_it_could_run_dry()
+}
 
-      // With no distance left, it's a loss earlier on the leg that decides.
-      if metres == so_far { continue }
-      expect finding.responses[n].shortages().any(amount => amount.resource is :fuel)
-        == [true, false].any(lost_first => case.runs_dry(lost, so_far, metres, lost_first))
-    }
-  }
+test "that holds with empty cans, and less than a millilitre still to burn" {
+  expect Case(2804634271272843106).lacks_fuel_just_when_it_could_run_dry()
+  expect Case(9815588763003474057).lacks_fuel_just_when_it_could_run_dry()
 }
 
 test "what's planned after the party reaches camp changes no earlier scenario" (seed: u64) {
