@@ -83,6 +83,92 @@ test "a list of what's missing says that it may overload a sled" {
     """)
 }
 
+const weight_line = "That adds weight. Review the plan again with each sled's new loaded_kg."
+
+fn lines_under_missing(text: Str) -> List<Text> {
+  (_, some(rest)) = text.cut_text("\nMissing:\n") else return []
+  rest.cut_text("\n\n").0.lines().map(line => Text(line.trim_prefix("  ")))
+}
+
+test "a berth is asked for, though a seat would get the party home" {
+  var plan = radar_trip()
+  plan.snowmobiles[1].sled.berths = 2
+  text = report_on(plan)
+  expect text.starts_with("FAIL: the plan breaks camp policy in 3 of 13 scenarios.")
+  expect lines_under_missing(text) == ["berths: 1 more, not on Red or its sled", weight_line]
+  expect text.cut_text("Failed scenarios:\n").1?.lines().filter(line => line.contains("turn back"))
+    == [
+      "    turn back: no; seats (has 2, needs 3)",
+      "    turn back: no; seats (has 2, needs 3)",
+      "    turn back: no; seats (has 2, needs 3); fuel (has 40 L, needs 55 L)",
+    ]
+}
+
+test "the food that's asked for is just enough without another seat" {
+  var plan = radar_trip()
+  plan.snowmobiles[1].sled.food_kg = 3.6
+  text = report_on(plan)
+  expect text.starts_with("FAIL: the plan breaks camp policy in 3 of 13 scenarios.")
+  expect lines_under_missing(text) == ["food: 2 kg more, not on Red or its sled", weight_line]
+
+  plan.snowmobiles[1].sled.food_kg = 5.6
+  expect report_on(plan).starts_with("PASS: ")
+  plan.snowmobiles[1].sled.food_kg = 5.599
+  expect report_on(plan).starts_with("FAIL: ")
+}
+
+test "three things for a shelter are asked for before one seat" {
+  var plan = radar_trip()
+  plan.snowmobiles[1].sled = Sled { ..plan.snowmobiles[1].sled, berths: 0, stoves: 0, food_kg: 0 }
+  text = report_on(plan)
+  expect text.starts_with("FAIL: the plan breaks camp policy in 6 of 13 scenarios.")
+  expect lines_under_missing(text) == [
+    "berths: 3 more, not on Red or its sled",
+    "stoves: 1 more, not on Red or its sled",
+    "food: 5.6 kg more, not on Red or its sled",
+    "food: 1 kg more",
+    weight_line,
+  ]
+}
+
+test "a return that has its seats can still be the nearest way out" {
+  var plan = radar_trip()
+  edit blue = plan.snowmobiles[1]
+  blue.seats = 3
+  blue.tank_litres = 15
+  blue.sled = Sled { ..blue.sled, berths: 0, stoves: 0 }
+  text = report_on(plan)
+  expect text.starts_with("FAIL: the plan breaks camp policy in 2 of 13 scenarios.")
+  expect lines_under_missing(text) == ["fuel: 5 L more, not on Red or its sled", weight_line]
+}
+
+test "seats are asked for when the ordinary trip is short of them" {
+  var plan = radar_trip()
+  for edit snowmobile in plan.snowmobiles { snowmobile.seats = 1 }
+  text = report_on(plan)
+  expect text.starts_with("FAIL: the plan breaks camp policy in 1 of 13 scenarios.")
+  expect text.contains("Failed scenarios:\n  Ordinary trip: FAILS\n")
+  expect lines_under_missing(text) == ["seats: 1 more"]
+}
+
+test "shelter is asked for even with a lone snowmobile" {
+  var plan = radar_trip()
+  plan.snowmobiles.truncate(1)
+  plan.snowmobiles[0].sled = Sled { ..plan.snowmobiles[0].sled, food_kg: 9, stove_litres: 3 }
+  text = report_on(plan)
+  expect text.starts_with("FAIL: the plan breaks camp policy in 3 of 10 scenarios.")
+  expect lines_under_missing(text) == [
+    "berths: 3 more, not on Red or its sled",
+    "stoves: 1 more, not on Red or its sled",
+    "food: 5.6 kg more, not on Red or its sled",
+    "stove fuel: 1.75 L more, not on Red or its sled",
+    weight_line,
+  ]
+  expect text.contains(
+    "That won't be enough. Review the plan again once it has:\n  a second snowmobile"
+  )
+}
+
 test "every kind of shortage is given in its own words and unit" {
   var plan = radar_trip()
   plan.route = [Leg { ..plan.route[0], to: "Camp", drive_minutes: 120 }]
