@@ -295,8 +295,11 @@ test "the weakest point agrees with the model" (seed: u64) {
 // Narrows the responses down by one rule of NOTES.md after another.
 fn model_nearest(responses: [Response]) -> Response? {
   open = responses.filter(each => each.obstacle is none or responses.size == 1)
-  fewest = open.map(each => each.shortages().size).min()
-  simplest = open.filter(each => each.shortages().size == fewest)
+  seated = open.filter(
+    each => responses.size == 1 or each.shortages().all(amount => amount.resource is not :seats)
+  )
+  fewest = seated.map(each => each.shortages().size).min()
+  simplest = seated.filter(each => each.shortages().size == fewest)
   resources = simplest.map(each => each.shortages().map(amount => amount.resource))
   totals = simplest.map(each => each.shortages().sum(amount => amount.need - amount.have))
 

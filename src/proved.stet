@@ -5,7 +5,7 @@ import ./finding { Finding }
 import ./fuel { exact_top_up, left_in_cans }
 import ./plan { Plan, Snowmobile }
 import ./policy { Reserves }
-import ./review { Review }
+import ./review { Review, Shortfall }
 import ./rules
 import ./shelter { are_whole_days_left }
 import ./units { Name }
@@ -47,6 +47,21 @@ pub proof fn no_breakdown_leaves_anyone_in_the_open(review: Review, lost: Size) 
   }
 
   prove rules.is_part_of(review.trip, :loss(0, lost))
+}
+
+spec fn unseated(plan: Plan) -> Int { plan.people.size - plan.snowmobiles.sum(each => each.seats) }
+
+// A seat can't be packed, so the only ones to ask for are those that the party lacks to set out.
+pub proof fn no_breakdown_asks_for_seats(review: Review, shortfall: Shortfall) {
+  require review.shortfalls().has(shortfall), shortfall.resource is :seats
+  claim shortfall.without is none and shortfall.missing == unseated(review.trip.plan)
+}
+
+pub proof fn seats_to_set_out_are_asked_for(review: Review) {
+  require unseated(review.trip.plan) > 0
+  claim any shortfall in review.shortfalls() { shortfall.resource is :seats }
+
+  prove rules.is_part_of(review.trip, :whole_trip)
 }
 
 pub proof fn no_reserve_day_relies_on_a_lost_sled(review: Review, finding: Finding) {
