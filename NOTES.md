@@ -17,10 +17,9 @@
 - **What's missing from a plan that needs another snowmobile or person?** Their own needs aren't known
   until they're in the plan, so no list can be complete. The report says that the list won't be
   enough, and asks for another review.
-- **Should the list of what's missing be the shortest one, or prefer supplies to seats?** It mends each
-  scenario's nearest way out. So it can ask for a seat where a berth would do, or for food for one leg
-  and a seat for the next, where the seat alone would do. The alternative is to choose one way out for
-  each lost snowmobile.
+- **Should the list of what's missing be the shortest one?** It mends each scenario's nearest way out.
+  So it can ask for food for one leg and fuel for the next, where the fuel alone would do. The
+  alternative is to choose one way out for each lost snowmobile.
 - **May a party abandon a working snowmobile?** Every one that's left has to be driven home, so a
   return can fail for fuel though one of them could carry everyone. The alternative is to pass it.
 - **Does a party restock when its route calls at camp?** It's taken to have only what it first left
@@ -49,6 +48,8 @@
    - If anything on the list goes on a sled, the report asks for another review with the new weights.
 8. No amount that's reported missing is more than is needed: some scenario would still fail with any
    less of it, even given the other things that its nearest way out lacks.
+9. A loss never puts seats on the list of what's missing, even with a lone snowmobile. The ordinary
+   trip does, when it's short of them.
 
 ## Other rules
 - A loss or a storm is tested as the stop at a leg's waypoint ends, which is the leg's worst moment.
@@ -75,10 +76,11 @@
   first of any that tie. Shares are compared exactly, and only rounded down to be printed. Bad weather
   counts as none. Seats, berths, stoves, drivers, skills and towing count only when they're short.
 - What's missing is given for each failed scenario's nearest way out: one that the weather allows,
-  then the one that's short of the fewest things, or of less of the same things, and then the one that
-  covers the largest share. The weight of what's added isn't allowed for.
-- The lines of what's missing can overlap. Food that's added for a loss also counts in a storm, a
-  seat that's added for one leg may make the food for another needless, and the drivers' training is
+  then one that isn't short of seats, then the one that's short of the fewest things, or of less of
+  the same things, and then the one that covers the largest share. The weight of what's added isn't
+  allowed for.
+- The lines of what's missing can overlap. Food that's added for a loss also counts in a storm,
+  fuel that's added for one leg may make the food for another needless, and the drivers' training is
   listed twice if the policy also asks for it as a skill.
 - A sled weighs its `loaded_kg`, or what its food and fuel weigh if that's more, at 0.7 kg for a litre
   of fuel and 0.5 kg for one of stove fuel. Those are the lightest that they can be.

@@ -78,6 +78,8 @@ and [src/proved.stet](src/proved.stet) states the harms apart from it.
 - The weakest point is the scenario whose best way out covers the smallest share of a need, going by
   those figures, and the first of any that tie. It fails exactly when the plan does.
 - The list of what's missing gives the most that any scenario's nearest way out lacks of each thing.
+- It never asks for seats to get through a breakdown. It asks for them exactly when the ordinary trip
+  is short of them, and for just as many as that lacks.
 - If all of that is added to the plan's own snowmobiles and people, no sled is overloaded by it, and
   nothing else changes, every scenario passes but for legs that their forecasts close
   ([src/mended.stet](src/mended.stet)).
@@ -91,7 +93,8 @@ They take the standard library's calendar as given.
 - How much fuel is to spare, which can decide the weakest point.
 - That a sled is never taken to weigh more than its given weight or its food and fuel.
 - That a return is only short of fuel if some order of opening the cans would leave it dry.
-- Which way out is nearest, and so that no amount on the list is more than some scenario needs.
+- Which way out is nearest, of those that have their seats and that the weather allows, and so that no
+  amount on the list is more than some scenario needs.
 - That the list can be added to the plan whenever the report doesn't ask for another review.
 - Which leg and hazards are named when the weather blocks a way, and the order of the scenarios.
 - That a party which can cope with a loss at the end of a leg can cope partway along it.

@@ -57,10 +57,16 @@ pub fn Response.coverage(self) -> Coverage {
   @scarcest()?.coverage() else ample
 }
 
-// One that the weather allows is nearer to working, since supplies can't mend the others. Then it's
-// one that's short of fewer things, or of less of the same things, and then one with more coverage.
+pub fn Response.lacks_seats(self) -> Bool {
+  @amounts.any(amount => amount.resource is :seats and not amount.is_enough())
+}
+
+// One that the weather allows is nearer to working, and then one that has its seats, since supplies
+// can't mend the others. Then it's one that's short of fewer things, or of less of the same things,
+// and then one with more coverage.
 fn Response.is_nearer_than(self, other: Response) -> Bool {
   if (@obstacle is none) != (other.obstacle is none) { return @obstacle is none }
+  if @lacks_seats() != other.lacks_seats() { return other.lacks_seats() }
   shortages = @amounts.count(amount => not amount.is_enough())
   other_shortages = other.amounts.count(amount => not amount.is_enough())
   if shortages != other_shortages { return shortages < other_shortages }
@@ -100,10 +106,15 @@ pub fn Finding.coverage(self) -> Coverage {
 
 // Returns the response that's nearest to working, or the first of those that tie.
 pub fn Finding.best_response(self) -> Response {
+  require not @responses.is_empty()
+  claim never panics
   claim @responses.has(result) and result.works() == @passes()
   claim if @responses.any(response => response.obstacle is none) { result.obstacle is none }
+  claim if @responses.any(response => response.obstacle is none and not response.lacks_seats()) {
+    not result.lacks_seats()
+  }
 
-  var best = @responses.first() else panic("every scenario has a response")
+  var best = @responses[0]
   for response in @responses[1..] {
     if response.is_nearer_than(best) { best = response }
   }

@@ -55,6 +55,15 @@ spec fn unseated(plan: Plan) -> Int { plan.people.size - plan.snowmobiles.sum(ea
 pub proof fn no_breakdown_asks_for_seats(review: Review, shortfall: Shortfall) {
   require review.shortfalls().has(shortfall), shortfall.resource is :seats
   claim shortfall.without is none and shortfall.missing == unseated(review.trip.plan)
+
+  prove every finding in review.findings {
+    if finding.scenario is :loss(_, _) { not finding.best_response().lacks_seats() }
+  } by {
+    // Sheltering takes no seats, and no weather rules it out.
+    if finding.scenario is :loss(_, _) {
+      prove finding.responses[2].obstacle is none and not finding.responses[2].lacks_seats()
+    }
+  }
 }
 
 pub proof fn seats_to_set_out_are_asked_for(review: Review) {

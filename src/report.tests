@@ -61,7 +61,11 @@ test "a list of what's missing says when it won't be enough" {
     Missing:
       people trained in first aid: 1 more
       people trained in crevasse rescue: 1 more
-      seats: 1 more, not on Red or its sled
+      berths: 1 more, not on Red or its sled
+      stoves: 1 more, not on Red or its sled
+      food: 1.867 kg more, not on Red or its sled
+      stove fuel: 0.584 L more, not on Red or its sled
+      That adds weight. Review the plan again with each sled's new loaded_kg.
 
     That won't be enough. Review the plan again once it has:
       a second snowmobile, which will need a driver and fuel
@@ -191,9 +195,14 @@ test "every kind of shortage is given in its own words and unit" {
       seats: 1 more
       drivers: 1 more
       fuel: 1.5 L more
-      seats: 2 more, not on Red or its sled
-      seats: 2 more, not on Blue or its sled
-      fuel: 1.5 L more, not on Blue or its sled
+      berths: 3 more, not on Red or its sled
+      stoves: 1 more, not on Red or its sled
+      food: 5 kg more, not on Red or its sled
+      stove fuel: 1.563 L more, not on Red or its sled
+      berths: 3 more, not on Blue or its sled
+      stoves: 1 more, not on Blue or its sled
+      food: 5 kg more, not on Blue or its sled
+      stove fuel: 1.563 L more, not on Blue or its sled
       berths: 3 more
       stoves: 1 more
       food: 7.4 kg more

@@ -69,22 +69,36 @@ test "if the weather blocks both ways home, it's shelter that's missing" {
   expect review(plan).shortfalls() == [Shortfall { without: 1, resource: :stoves, missing: 1 }]
 }
 
-test "fuel to turn back isn't asked for when going on needs only the same seat" {
+// Without Red, the party has its seats but no driver, and nothing to shelter with.
+fn driverless_trip() -> Plan {
   var plan = radar_trip()
-  plan.snowmobiles[1].sled.berths = 2
-  expect review(plan).shortfalls() == [Shortfall { without: 0, resource: :seats, missing: 1 }]
-}
+  for edit person in plan.people {
+    person.training.retain(course => course.skill != "snowmobile")
+  }
 
-test "fuel to turn back isn't asked for when going on needs the same seats and less fuel" {
-  var plan = radar_trip()
   plan.snowmobiles[0].sled.food_kg = 8
   plan.snowmobiles[0].sled.stove_litres = 2.5
   plan.snowmobiles[0].tank_litres = 90
-  plan.snowmobiles[1].seats = 1
-  plan.snowmobiles[1].tank_litres = 29  // Turning back from the last leg would take 26 litres more.
+  plan.snowmobiles[1].seats = 3
   plan.snowmobiles[1].sled = Sled { loaded_kg: 0 }
+  plan
+}
+
+test "fuel to turn back isn't asked for when going on needs only the same driver" {
+  var plan = driverless_trip()
+  plan.snowmobiles[1].tank_litres = 40
   expect review(plan).shortfalls() == [
-    Shortfall { without: 0, resource: :seats, missing: 2 },
+    Shortfall { without: none, resource: :drivers, missing: 2 },
+    Shortfall { without: 0, resource: :drivers, missing: 1 },
+  ]
+}
+
+test "fuel to turn back isn't asked for when going on needs the same driver and less fuel" {
+  var plan = driverless_trip()
+  plan.snowmobiles[1].tank_litres = 29  // Turning back from the last leg would take 26 litres more.
+  expect review(plan).shortfalls() == [
+    Shortfall { without: none, resource: :drivers, missing: 2 },
+    Shortfall { without: 0, resource: :drivers, missing: 1 },
     Shortfall { without: 0, resource: :fuel, missing: 1000 },
   ]
 }
@@ -94,7 +108,10 @@ test "a lone snowmobile is a gap, since a second one needs fuel that the list ca
   plan.snowmobiles.truncate(1)
   expect review(plan).party_gaps() == [:lone_snowmobile]
   expect review(plan).shortfalls() == [
-    Shortfall { without: 0, resource: :seats, missing: 3 },
+    Shortfall { without: 0, resource: :berths, missing: 3 },
+    Shortfall { without: 0, resource: :stoves, missing: 1 },
+    Shortfall { without: 0, resource: :food, missing: 5600 },
+    Shortfall { without: 0, resource: :stove_fuel, missing: 1750 },
     Shortfall { without: none, resource: :food, missing: 1000 },
     Shortfall { without: none, resource: :stove_fuel, missing: 500 },
   ]
