@@ -1,15 +1,20 @@
 // Imports the library by its name, and so sees only what another project would.
 import departure_review { Plan, Policy, Review, Shortfall, Sled }
+import departure_review { resource_name, scenario_title, shortfall_line }
 import time
 
 const policy_json: [u8] = embed "../examples/policy.json"
 const plan_json: [u8] = embed "../examples/radar-trip.json"
 
+fn review_of(plan: Plan) -> Review {
+  now = time.parse("2027-05-14T08:00:00Z") else panic("not a time")
+  Review(Policy.from_json(policy_json), plan, now)
+}
+
 test "another project can change a plan, review it and read the results" {
   var plan = Plan.from_json(plan_json)
   plan.snowmobiles[1].sled = Sled { ..plan.snowmobiles[1].sled, food_kg: 5.5 }
-  now = time.parse("2027-05-14T08:00:00Z") else panic("not a time")
-  review = Review(Policy.from_json(policy_json), plan, now)
+  review = review_of(plan)
 
   expect not review.meets_policy()
   expect review.weakest().scenario == :loss(2, 0)
@@ -17,4 +22,27 @@ test "another project can change a plan, review it and read the results" {
   expect review.shortfalls() == [Shortfall { without: 0, resource: :food, missing: 100 }]
   expect review.party_gaps() == []
   expect departure_review.render(review).starts_with("FAIL: ")
+}
+
+test "another project can name what a loss lacks, and the loss" {
+  var plan = Plan.from_json(plan_json)
+  plan.snowmobiles[1].sled.berths = 2
+  review = review_of(plan)
+
+  expect review.shortfalls()
+      .map(each => (resource_name(each.resource), shortfall_line(review, each)))
+    == [("berths", "berths: 1 more, not on Red or its sled")]
+  expect scenario_title(review, review.weakest().scenario)
+    == "Loss of Red on leg 1 (Camp to Weather mast)"
+}
+
+test "another project can name a skill that's missing, and the ordinary trip" {
+  var plan = Plan.from_json(plan_json)
+  plan.people[1].training.retain(course => course.skill != "first aid")
+  review = review_of(plan)
+
+  expect review.shortfalls()
+      .map(each => (resource_name(each.resource), shortfall_line(review, each)))
+    == [("people trained in first aid", "people trained in first aid: 1 more")]
+  expect scenario_title(review, review.weakest().scenario) == "Ordinary trip"
 }
