@@ -1,0 +1,34 @@
+// Compares the words that the library gives one at a time with the report's, on generated plans.
+import ./src/generated { Case }
+
+// Reviews a plan in which every kind of name has control characters in it, and ends with `ending`.
+fn review_with_odd_names(seed: u64, ending: Str) -> Review {
+  odd = "\n\t\u{1b}\u{202e}{ending}"
+  var case = Case(seed)
+  case.policy.party_skills["radio{odd}"] = 1
+  for edit snowmobile in case.plan.snowmobiles { snowmobile.name = "{snowmobile.name}{odd}" }
+  route = case.plan.route.map(leg => Leg { ..leg, to: "{leg.to}{odd}" })
+  case.plan = Plan { ..case.plan, camp: "{case.plan.camp}{odd}", route }
+  case.review()
+}
+
+fn lines_under(heading: Str, review: Review) -> List<Text> {
+  (_, some(rest)) = render(review, lists_all: true).cut_text("\n{heading}:\n") else return []
+  rest.cut_text("\n\n").0.lines().map(line => Text(line))
+}
+
+test "each shortfall has the report's line and name" (seed: u64, ending: Text) {
+  review = review_with_odd_names(seed, ending)
+  lines = lines_under("Missing", review).filter(line => not line.starts_with("  That adds weight."))
+  expect lines == review.shortfalls().map(shortfall => "  {shortfall_line(review, shortfall)}")
+  for n, shortfall in review.shortfalls() {
+    expect lines[n].starts_with("  {resource_name(shortfall.resource)}: ")
+  }
+}
+
+test "each scenario has the report's title" (seed: u64, ending: Text) {
+  review = review_with_odd_names(seed, ending)
+  headings = lines_under("All scenarios", review).filter(line => not line.starts_with("    "))
+  expect headings.map(heading => Text(heading.cut_last(':').0))
+    == review.findings.map(finding => "  {scenario_title(review, finding.scenario)}")
+}
