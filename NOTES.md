@@ -50,6 +50,8 @@
    less of it, even given the other things that its nearest way out lacks.
 9. A loss never puts seats on the list of what's missing, even with a lone snowmobile. The ordinary
    trip does, when it's short of them.
+10. The library and the command say the same thing in the same words: the report, with or without
+    `--all`, and each resource's name, shortfall's line and scenario's title.
 
 ## Other rules
 - A loss or a storm is tested as the stop at a leg's waypoint ends, which is the leg's worst moment.

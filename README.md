@@ -44,17 +44,18 @@ which can be left out.
 Add it to your project with `stet add FOLDER camp/departure_review`, where FOLDER is this one.
 
 ```stet
-import camp/departure_review { Plan, Policy, Review }
+import camp/departure_review { Plan, Policy, Review, scenario_title, shortfall_line }
 
 pub fn advise(policy_json: [u8], plan_json: [u8], now: Moment) {
   review = Review(Policy.from_json(policy_json), Plan.from_json(plan_json), now)
-  Console.print("passes: {review.meets_policy()}, weakest: {review.weakest().scenario}")
-  for shortfall in review.shortfalls() {
-    if shortfall.resource is :fuel { Console.print("{shortfall.missing} mL of fuel is missing") }
-  }
+  Console.print("Passes: {review.meets_policy()}")
+  Console.print("Weakest point: {scenario_title(review, review.weakest().scenario)}")
+  for shortfall in review.shortfalls() { Console.print(shortfall_line(review, shortfall)) }
 }
 ```
 
+`scenario_title`, `shortfall_line` and `resource_name(shortfall.resource)` give the report's own words,
+with no indent or line ending, and with any control characters in names replaced.
 `review.party_gaps()` is empty unless the party needs a second snowmobile or more people.
 `review.findings` has every scenario's figures, and `departure_review.render(review)` gives the text
 above. [departure_review.stet](departure_review.stet) lists the other types. The library

@@ -69,3 +69,19 @@ pub type Window = schedule.Window
 pub fn render(reviewed: Review, lists_all: Bool = false) -> Text {
   report.render(reviewed, lists_all)
 }
+
+// The next three give parts of that text, with no indent or line ending. As it does, they replace
+// any control characters in names.
+
+// Such as "berths" or "people trained in first aid".
+pub fn resource_name(resource: Resource) -> Text { report.printable(report.label(resource)) }
+
+// Such as "berths: 1 more, not on Red or its sled". The shortfall has to be one of this review's.
+pub fn shortfall_line(reviewed: Review, shortfall: Shortfall) -> Text {
+  report.printable(report.shortfall_line(reviewed.trip.plan, shortfall))
+}
+
+// Such as "Storm on leg 3 (Radar to Camp)". The scenario has to be one of this review's.
+pub fn scenario_title(reviewed: Review, scenario: Scenario) -> Text {
+  report.printable(report.title(reviewed.trip.plan, scenario))
+}

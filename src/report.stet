@@ -24,9 +24,11 @@ pub fn render(review: Review, lists_all: Bool = false) -> Text {
         .flat_map(finding => finding_lines(plan, finding)),
     )
 
-  // A name with a line break in it could otherwise forge a line of the report.
-  lines.map(line => printf.replace_control_chars(line) + "\n").join("")
+  lines.map(line => printable(line) + "\n").join("")
 }
+
+// A name with a line break in it could otherwise forge a line of the report.
+pub fn printable(line: Str) -> Text { printf.replace_control_chars(line) }
 
 fn verdict(review: Review) -> List<Text> {
   schedule = review.trip.schedule
@@ -81,7 +83,7 @@ fn section(title: Str, lines: [Text]) -> List<Text> {
   if lines.is_empty() { [] } else { ["", "{title}:"] + lines.map(line => "  {line}") }
 }
 
-fn shortfall_line(plan: Plan, shortfall: Shortfall) -> Text {
+pub fn shortfall_line(plan: Plan, shortfall: Shortfall) -> Text {
   what = "{label(shortfall.resource)}: {measure(shortfall.resource, shortfall.missing)} more"
   lost = shortfall.without else return what
   "{what}, not on {plan.snowmobiles[lost].name} or its sled"
@@ -97,7 +99,7 @@ fn finding_lines(plan: Plan, finding: Finding) -> List<Text> {
   [heading] + finding.responses.map(each => "  {each.action.description}: {outcome(each)}")
 }
 
-fn title(plan: Plan, scenario: Scenario) -> Text {
+pub fn title(plan: Plan, scenario: Scenario) -> Text {
   match scenario {
     :whole_trip => "Ordinary trip"
     :leg(leg) => "Ordinary trip on {leg_name(plan, leg)}"
@@ -127,7 +129,7 @@ fn balance(amount: Amount) -> Text {
   "{label(resource)} (has {measure(resource, amount.have)}, needs {measure(resource, amount.need)})"
 }
 
-fn label(resource: Resource) -> Text {
+pub fn label(resource: Resource) -> Text {
   match resource {
     :seats => "seats"
     :drivers => "drivers"
