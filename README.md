@@ -100,6 +100,7 @@ They take the standard library's calendar as given.
 - Which leg and hazards are named when the weather blocks a way, and the order of the scenarios.
 - That a party which can cope with a loss at the end of a leg can cope partway along it.
 - Reading the files, the report's words and printed figures, and the exit codes.
+- That the library gives the same words as the command, with or without `--all`.
 
 Generated policies, plans and times of review are compared with a plain model, figure by figure, and
 are reviewed again with what's missing added. A plan of 300 legs, 50 snowmobiles and 200 people is

@@ -1,4 +1,5 @@
 // These tests run the real main on a simulated machine.
+import departure_review
 import server/scenarios { CommandResult, run_command, start_command, write_file }
 import ./generated { Case }
 import ./samples { plan_json, policy_json }
@@ -23,6 +24,14 @@ test "a plan that passes exits with 0" with scenarios {
   })
 }
 
+test "the library lists all of the example's scenarios as the command does" with scenarios {
+  review = Review(samples.camp_policy(), samples.radar_trip(), samples.at("08:00"))
+  with_tool(() => {
+    expect run_command("policy plan --all {that_morning}").stdout
+      == departure_review.render(review, lists_all: true)
+  })
+}
+
 test "a plan that fails exits with 1" with scenarios {
   with_tool(() => {
     run = run_command("policy plan --at 2027-05-14T17:00:00-02:00")
@@ -39,7 +48,9 @@ test "the command gives the library's review of generated files" (seed: u64) wit
     write_file("policy", json.encode(case.policy))
     write_file("plan", json.encode(case.plan))
     run = run_command("policy plan --at {case.now}")
-    expect run.stdout == report.render(review)
+    expect run.stdout == departure_review.render(review)
+    expect run_command("policy plan --all --at {case.now}").stdout
+      == departure_review.render(review, lists_all: true)
     expect (run.exit_code, run.stdout.first_bytes(5))
       == if review.meets_policy() { (0, "PASS:") } else { (1, "FAIL:") }
   })

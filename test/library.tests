@@ -5,6 +5,7 @@ import time
 
 const policy_json: [u8] = embed "../examples/policy.json"
 const plan_json: [u8] = embed "../examples/radar-trip.json"
+const readme: [u8] = embed "../README.md"
 
 fn review_of(plan: Plan) -> Review {
   now = time.parse("2027-05-14T08:00:00Z") else panic("not a time")
@@ -45,4 +46,17 @@ test "another project can name a skill that's missing, and the ordinary trip" {
       .map(each => (resource_name(each.resource), shortfall_line(review, each)))
     == [("people trained in first aid", "people trained in first aid: 1 more")]
   expect scenario_title(review, review.weakest().scenario) == "Ordinary trip"
+}
+
+test "another project can ask for all of the scenarios" {
+  text = departure_review.render(review_of(Plan.from_json(plan_json)), lists_all: true)
+  (_, some(listed)) = text.cut_text("\nAll scenarios:\n") else panic("the scenarios aren't listed")
+  headings = listed.lines().filter(line => not line.starts_with("    "))
+  expect headings.size == 13
+  expect headings[12] == "  Storm on leg 3 (Radar to Camp): passes, with supplies for 5 days"
+}
+
+test "another project that doesn't ask for them gets the report in README.md" {
+  text = departure_review.render(review_of(Plan.from_json(plan_json)))
+  expect readme.contains("```text\n{text}```")
 }
