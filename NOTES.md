@@ -1,34 +1,7 @@
 # Notes
 
 ## Open questions about the spec
-- **Is one way out enough after a breakdown?** The spec says "shelter or return", so either passes.
-  A party that loses its only tent passes if it can drive home.
-- **Can the storm come on top of a breakdown?** They're tested apart: the storm finds the party with
-  all of its sleds. To cover a storm while it waits for rescue, make `rescue_days` long enough.
-- **When is a forecast current?** Taken to mean that it has been issued, is no older than the policy
-  allows when the party leaves camp, and covers all of the time that the party is on the leg.
-  Nothing limits a trip to a day, so a five-day trip can pass on its first morning's forecasts. The
-  alternative is to judge a forecast's age when the party reaches the leg.
-- **Which fuel cans were opened before a sled was lost?** A plan doesn't say, so the review assumes
-  the worst order: every top-up, even the lost snowmobile's, came from the sleds that are left until
-  their cans were empty. Snowmobiles that can get home on their own tanks don't need those cans.
-  A top-up is only what's burned. If whole cans are poured, more goes with a lost tank, and only
-  `range_km` covers that. The alternative is for a plan to give each tank's capacity.
-- **What's missing from a plan that needs another snowmobile or person?** Their own needs aren't known
-  until they're in the plan, so no list can be complete. The report says that the list won't be
-  enough, and asks for another review.
-- **Should the list of what's missing be the shortest one?** It mends each scenario's nearest way out.
-  So it can ask for food for one leg and fuel for the next, where the fuel alone would do. The
-  alternative is to choose one way out for each lost snowmobile.
-- **May a party abandon a working snowmobile?** Every one that's left has to be driven home, so a
-  return can fail for fuel though one of them could carry everyone. The alternative is to pass it.
-- **Does a party restock when its route calls at camp?** It's taken to have only what it first left
-  with. To restock, review each outing as its own plan.
-- **Is weather that's close to a limit a weak point?** It only counts once it's past the limit, so wind
-  that's exactly at the limit is never named. The alternative needs a scale to compare it with supplies.
-- **What do tents, stoves and the sled itself weigh?** Only food and fuel are checked against what can
-  be towed, so a `loaded_kg` that leaves out the rest can still pass. The alternative is for the policy
-  to give those weights, which would also let the list allow for the weight of what it adds.
+None.
 
 ## Rules that must always hold
 1. Supplies on a lost sled never count toward the remaining reserves.
@@ -54,38 +27,54 @@
     `--all`, and each resource's name, shortfall's line and scenario's title.
 
 ## Other rules
+- After a breakdown, either shelter or a return is enough. A party that loses its only tent passes if
+  it can drive home.
+- The storm is tested apart from a breakdown, so it finds the party with all of its sleds. To cover a
+  storm while it waits for rescue, make `rescue_days` long enough.
 - A loss or a storm is tested as the stop at a leg's waypoint ends, which is the leg's worst moment.
   A leg into camp is tested too, as if it happened just short of camp.
 - A leg into camp ends on arrival, and a stop there only puts off the next leg. The party is due back
   when the last leg arrives.
 - A return ends as soon as it reaches a waypoint with exactly the camp's name.
+- Nobody restocks at camp: a party has only what it first left with. To restock, review each outing
+  as its own plan.
 - Nobody is hurt in a loss, it takes no time to repack, and every snowmobile that's left is driven home.
+  No working one is abandoned, so a return can fail for fuel though one of them could carry everyone.
 - Turning back retraces the route without stops. Each leg's forecast has to last from the first
   crossing until the party is back over it. Going on keeps the planned stops and times.
 - A leg's skills are checked once, in the ordinary trip, and not again for each return.
 - Cans are shared, but fuel isn't siphoned between tanks. So the fuel that a report says a party
   "has" leaves out what's in a tank that the worst-off snowmobile can't use.
+- The worst order of opening cans is assumed: every top-up before a loss, even the lost snowmobile's,
+  came from the sleds that are left until their cans were empty. Snowmobiles that can get home on
+  their own tanks don't need those cans. A top-up is only what's burned.
 - What a report says that a party has and needs of a supply is counted from departure, and not from
   the loss or the storm.
 - A passenger doesn't change what a snowmobile burns, so a plan gives its fully loaded rate.
 - Food and stove fuel are used at the policy's rate from departure, and what's used isn't a reserve.
   After a loss, all of it is taken to have come from the sleds that are left.
 - A plan whose departure has passed is reviewed as leaving now.
+- A forecast is current if it has been issued, is no older than the policy allows at departure, and
+  covers all of the time that the party is on the leg.
 - A forecast that's exactly at a limit passes. One that's dated after the review doesn't.
 - Training counts if it's valid through the UTC date on which the party is due back. Skills' names
   have to match exactly.
 - The weakest point is the scenario whose best way out covers the smallest share of a need, and the
   first of any that tie. Shares are compared exactly, and only rounded down to be printed. Bad weather
   counts as none. Seats, berths, stoves, drivers, skills and towing count only when they're short.
+- Weather within its limits is never the weakest point, however close to them it is.
 - What's missing is given for each failed scenario's nearest way out: one that the weather allows,
   then one that isn't short of seats, then the one that's short of the fewest things, or of less of
   the same things, and then the one that covers the largest share. The weight of what's added isn't
   allowed for.
-- The lines of what's missing can overlap. Food that's added for a loss also counts in a storm,
-  fuel that's added for one leg may make the food for another needless, and the drivers' training is
-  listed twice if the policy also asks for it as a skill.
+- The list of what's missing needn't be the shortest, and its lines may overlap. Food that's added for
+  a loss also counts in a storm, fuel that's added for one leg may make the food for another needless,
+  and the drivers' training is listed twice if the policy also asks for it as a skill.
+- The report says when another snowmobile or person is needed, and asks for another review, since
+  their own needs aren't known until they're in the plan.
 - A sled weighs its `loaded_kg`, or what its food and fuel weigh if that's more, at 0.7 kg for a litre
-  of fuel and 0.5 kg for one of stove fuel. Those are the lightest that they can be.
+  of fuel and 0.5 kg for one of stove fuel. Those are the lightest that they can be. The manager
+  answers for `loaded_kg` beyond food and fuel.
 - Two people, or two snowmobiles, are refused if their names differ only in case, in spacing or in
   characters that aren't shown.
 - No number is over 10,000. Quantities have up to three decimal places, and temperatures and

@@ -12,6 +12,15 @@ return after a breakdown on each leg. It's a Stet library, with a small command 
 
 Sheltering takes a berth each, a stove, food and stove fuel. [NOTES.md](NOTES.md) has the finer rules.
 
+## Before you rely on a pass
+
+- The review is for day trips. A longer one is judged on the forecasts that it left with.
+- Pouring more into a tank than it needs puts fuel at risk that the review counts on, since it's lost
+  with that snowmobile.
+- Tents, stoves and the sled itself aren't weighed. It's up to you to include them in `loaded_kg`.
+- Names spelled with look-alike letters from another alphabet count as different people, so someone
+  who's listed twice that way is counted twice.
+
 ## Run it
 
     stet build
