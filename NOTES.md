@@ -1,13 +1,19 @@
 # Notes
 
 ## Open questions about the spec
-None.
+- Does a forecast that starts and ends at the same moment cover that moment? It's taken to, which is
+  the safer reading: in the midst of the party's time on a leg it can close the leg, and it never
+  opens one.
+- Should a forecast that ends before it starts be bad input? It never has been, so it's accepted and
+  covers nothing. That means that an update with its times swapped is ignored, even if it's a gale.
 
 ## Rules that must always hold
 1. Supplies on a lost sled never count toward the remaining reserves.
 2. No return passes unless it has a seat for each person.
 3. Reserve days are rounded down: nobody is promised a day that the food or stove fuel won't last.
-4. A leg without a current forecast can't pass, and nor can a plan or a return that uses it.
+4. A leg without a current forecast can't pass, and nor can a plan or a return that uses it. No trip or
+   return passes if it's on a leg at a moment that no forecast covers, or when a ruling one isn't
+   current or is beyond the limits.
 5. A plan passes only if the ordinary trip, the loss of each snowmobile on each leg and a storm on
    each leg all pass. None is skipped.
 6. No trip or return passes unless every snowmobile on it has the fuel to reach camp.
@@ -24,7 +30,10 @@ None.
 9. A loss never puts seats on the list of what's missing, even with a lone snowmobile. The ordinary
    trip does, when it's short of them.
 10. The library and the command say the same thing in the same words: the report, with or without
-    `--all`, and each resource's name, shortfall's line and scenario's title.
+    `--all` and `--departures`, and each resource's name, shortfall's line and scenario's title.
+11. A minute that's tried is in a window of departures exactly when the plan, changed only to leave
+    then, passes its review.
+12. The order in which a leg's forecasts are listed changes nothing.
 
 ## Other rules
 - After a breakdown, either shelter or a return is enough. A party that loses its only tent passes if
@@ -54,8 +63,17 @@ None.
 - Food and stove fuel are used at the policy's rate from departure, and what's used isn't a reserve.
   After a loss, all of it is taken to have come from the sleds that are left.
 - A plan whose departure has passed is reviewed as leaving now.
-- A forecast is current if it has been issued, is no older than the policy allows at departure, and
-  covers all of the time that the party is on the leg.
+- A forecast is current if it has been issued, and is no older than the policy allows at departure.
+- At each moment, of a leg's forecasts that cover it, the one issued last rules, even if it isn't
+  current. Those that tie all rule. One that only touches the party's time on the leg doesn't rule.
+- A leg is open if all of that time is covered, and every forecast that rules any of it is current and
+  within the limits. Periods may meet end to start, but any gap closes the leg, however short.
+- A closed leg names any gap and each hazard of its ruling forecasts, once. If none rules, it names
+  the hazards of them all. An empty list is no forecast.
+- A leg can't give both `forecast` and `forecasts`, even if the list is empty. One that's `null`
+  counts as left out.
+- The forecasts allow a departure if they leave every leg of the ordinary trip open, whatever they say
+  of turning back.
 - A forecast that's exactly at a limit passes. One that's dated after the review doesn't.
 - Training counts if it's valid through the UTC date on which the party is due back. Skills' names
   have to match exactly.
