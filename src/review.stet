@@ -29,7 +29,7 @@ pub fn Review.new(policy: Policy, plan: Plan, now: Moment) -> Review {
     and result.trip.schedule.departure == max(plan.departure, now)
 
   trip = Trip(policy, plan, now)
-  findings = trip.scenarios().map(scenario => trip.examine(scenario))
+  findings = trip.examine_all()
   Review { trip, findings }
 }
 

@@ -77,9 +77,19 @@ pub fn Trip.examine(self, scenario: Scenario) -> Finding {
   match scenario {
     :whole_trip => @whole_trip()
     :leg(leg) => @planned_leg(leg)
-    :loss(leg, snowmobile) => @loss(leg, snowmobile)
+    :loss(leg, snowmobile) => @loss(leg, snowmobile, @ways_home(leg))
     :storm(leg) => @storm(leg)
   }
+}
+
+// Examines each of `scenarios()`. The losses on a leg share one look at the weather on the way
+// home.
+pub fn Trip.examine_all(self) -> List<Finding> {
+  ways_home = List.filled_by(@plan.route.size, leg => @ways_home(leg))
+  @scenarios().map(scenario => match scenario {
+    :loss(leg, snowmobile) => @loss(leg, snowmobile, ways_home[leg])
+    else => @examine(scenario)
+  })
 }
 
 fn Trip.whole_trip(self) -> Finding {
@@ -105,8 +115,9 @@ fn Trip.planned_leg(self, leg: Size) -> Finding {
 
 // The loss comes as the leg's stop ends, when the most fuel and food have been used and the way
 // back is longest. A party that can cope with that can cope with a loss anywhere on the leg.
-fn Trip.loss(self, leg: Size, lost: Size) -> Finding {
+fn Trip.loss(self, leg: Size, lost: Size, ways_home: WaysHome) -> Finding {
   require leg < @plan.route.size, lost < @plan.snowmobiles.size
+  proved require are_ways_home(self, ways_home, leg)
   claim result.scenario == :loss(leg, lost) and rules.is_right(self, result)
   claim figures.has_right_figures(self, result)
 
@@ -118,14 +129,14 @@ fn Trip.loss(self, leg: Size, lost: Size) -> Finding {
   turn_back = Response {
     action: :turn_back,
     amounts: @transport(survivors, 2 * stage.metres_from_start - left_camp_at, poured_away),
-    obstacle: @obstacle_behind(leg),
+    obstacle: ways_home.behind,
   }
 
   into_camp = @schedule.stages[stage.outing.last]
   go_on = Response {
     action: :go_on,
     amounts: @transport(survivors, into_camp.metres_from_start, poured_away),
-    obstacle: @obstacle_ahead(leg),
+    obstacle: ways_home.ahead,
   }
 
   shelter = @shelter(survivors, leg, @policy.reserves.rescue_days)
@@ -186,6 +197,23 @@ pub fn Trip.trained_in(self, skill: Str) -> Int {
 
   due_back = time.date(@schedule.last_stage().window.until)
   @plan.people.count(person => person.is_trained(skill, due_back))
+}
+
+// What blocks each way to camp from a leg, whichever snowmobile is lost there.
+data WaysHome { behind: Obstacle?, ahead: Obstacle? }
+
+fn Trip.ways_home(self, leg: Size) -> WaysHome {
+  require leg < @plan.route.size
+  claim are_ways_home(self, result, leg)
+
+  WaysHome { behind: @obstacle_behind(leg), ahead: @obstacle_ahead(leg) }
+}
+
+spec fn are_ways_home(trip: Trip, ways: WaysHome, from_leg: Int) -> Bool {
+  outing = rules.outing(trip, from_leg)
+  (ways.behind is none)
+      == every leg in outing.first..from_leg + 1 { rules.is_open_to_recross(trip, leg, from_leg) }
+    and (ways.ahead is none) == every leg in from_leg..outing.last + 1 { rules.is_open(trip, leg) }
 }
 
 // A party that goes on keeps to its schedule. That includes the rest of the leg that it's on.

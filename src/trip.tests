@@ -1,5 +1,6 @@
 import ./amount { Resource }
 import ./finding { Action }
+import ./generated { Case }
 import ./plan { Leg, Sled }
 import ./samples { at, camp_policy, radar_trip }
 
@@ -166,4 +167,9 @@ test "a storm has to be waited out on what's left in all the sleds" {
   expect not later.passes()
   expect later.reserve_days == 2
   expect later.responses[0].missing() == [(:food, 250)]
+}
+
+test "examining all the scenarios is the same as examining each" (seed: u64) {
+  trip = Case(seed).review().trip
+  expect trip.examine_all() == trip.scenarios().map(scenario => trip.examine(scenario))
 }
