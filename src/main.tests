@@ -78,6 +78,14 @@ test "input that can't be used exits with 2, and gives no verdict" with scenario
   })
 }
 
+test "a leg with both forecast and forecasts exits with 2" with scenarios {
+  with_tool(() => {
+    write_file("both", plan_json.replace(`"km": 30,`, `"km": 30, "forecasts": [],`))
+    run = run_command("policy both {that_morning}")
+    expect (run.exit_code, run.stdout) == (2, "")
+  })
+}
+
 test "a report that's lost exits with 3" with scenarios {
   with_tool(() => {
     process = start_command("policy plan {that_morning}")

@@ -70,6 +70,11 @@ pub data Leg {
   stop_minutes: Count = 0,  // A stop at camp only puts off the next leg, if there is one.
   skills: SkillCounts = Map(),
   forecast: Forecast? = none,
+  forecasts: List<Forecast>? = none,  // Periods and their updates, in any order.
+} where forecast is none or forecasts is none, "can't have both forecast and forecasts"
+
+pub fn Leg.all_forecasts(self) -> List<Forecast> {
+  if @forecast is some(only) { [only] } else { @forecasts else [] }
 }
 
 // The worst weather that's expected on a leg between two times.

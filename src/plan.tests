@@ -61,3 +61,9 @@ test "an expiry date can't be lost by misspelling it, or by a date that doesn't 
   expect refusal(`"valid_through"`, `"valid_thru"`).starts_with(`"people[0].training[1]"`)
   expect refusal(`2028-03-01`, `2028-02-30`).starts_with(`"people[0].training[1].valid_through"`)
 }
+
+test "a leg can't give both a forecast and a list of them" {
+  expect refusal(`"km": 30,`, `"km": 30, "forecasts": [],`)
+    == `"route[1]": can't have both forecast and forecasts`
+  expect refusal(`"km": 30,`, `"km": 30, "forecasts": null,`) == "accepted"
+}

@@ -1,6 +1,6 @@
 import ./generated { Case }
 import ./plan { Forecast, Leg, Sled }
-import ./samples { at, camp_policy, radar_trip }
+import ./samples { at, calm, camp_policy, radar_trip, radar_trip_with, windy }
 import ./units { Count }
 
 fn report_on(plan: Plan) -> Text { render(Review(camp_policy(), plan, at("08:00"))) }
@@ -305,4 +305,47 @@ test "a name can't forge a line" {
   var plan = radar_trip()
   plan.snowmobiles[0].name = "Red\nFAIL"
   expect not report_on(plan).contains("\nFAIL")
+}
+
+// Whether the ordinary trip on leg 2 is all that fails with these forecasts, for just these
+// reasons.
+fn closes_leg_2(forecasts: [Forecast], reasons: Str) -> Bool {
+  text = report_on(radar_trip_with(forecasts))
+  text.starts_with("FAIL: the plan breaks camp policy in 1 of 13 scenarios.\n")
+    and text.ends_with("\n    travel as planned: no; leg 2: {reasons}\n")
+}
+
+test "periods may meet, and an evening gale only stops a return that would be in it" {
+  var periods = [windy("15:30", "24:00"), calm("06:00", "13:00"), calm("13:00", "15:30")]
+  text = render(Review(camp_policy(), radar_trip_with(periods), at("08:00")), lists_all: true)
+  expect text.starts_with("PASS: ")
+  (_, some(loss)) = text.cut_text("Loss of Blue on leg 2") else panic("the loss isn't listed")
+  expect loss.lines()[1..3] == ["    turn back: no; leg 2: too much wind", "    go on to camp: yes"]
+
+  periods[2].valid_from += 1s
+  expect closes_leg_2(periods, "the forecast doesn't cover the time on the leg")
+}
+
+test "the forecast that was issued last rules, for better or worse" {
+  gale = windy("06:00", "24:00")
+  updated = radar_trip_with([gale, calm("12:00", "15:30", issued: "07:00")])
+  expect report_on(updated).starts_with("PASS: ")
+  expect closes_leg_2([gale, calm("12:00", "15:30", each("06:00", "05:00"))], "too much wind")
+  expect closes_leg_2(
+    [gale, calm("12:00", "15:30", issued: "08:01")],
+    "the forecast is dated in the future",
+  )
+  expect closes_leg_2([calm("06:00", "24:00"), windy("14:00", "14:10", "07:00")], "too much wind")
+}
+
+test "a closed leg names the hazards of the forecasts that rule, or of them all if none does" {
+  stale = Forecast { ..calm("06:00", "13:00"), issued: at("21:59") - 24h, temperature_c: -36 }
+  fog = Forecast { ..calm("16:00", "24:00"), visibility_km: 0.5 }
+  gap = "the forecast doesn't cover the time on the leg"
+  expect closes_leg_2(
+    [stale, windy("14:00", "15:00"), windy("15:00", "16:00"), fog],
+    "the forecast is too old, {gap}, too much wind, too cold",
+  )
+  expect closes_leg_2([windy("06:00", "12:00"), fog], "{gap}, too much wind, too little visibility")
+  expect closes_leg_2([], "no forecast")
 }

@@ -2,7 +2,7 @@
 import time
 import ./finding { Finding, Response, Scenario }
 import ./fuel { exact_top_up, left_in_cans, need_no_cans }
-import ./plan { Leg, Plan, Snowmobile }
+import ./plan { Forecast, Leg, Plan, Snowmobile }
 import ./schedule { Outing, Window }
 import ./shelter { are_whole_days_left, can_wait }
 import ./trip { Trip }
@@ -149,6 +149,11 @@ pub spec fn trained(trip: Trip, skill: Str) -> Int {
   })
 }
 
+pub spec fn forecasts_of(leg: Leg) -> [Forecast] {
+  if leg.forecasts is some(several) { return several }
+  if leg.forecast is some(one) { [one] } else { [] }
+}
+
 pub spec fn is_open(trip: Trip, leg: Int) -> Bool {
   is_open_during(trip, leg, trip.schedule.stages[leg].window)
 }
@@ -162,5 +167,5 @@ pub spec fn is_open_to_recross(trip: Trip, leg: Int, turning_on: Int) -> Bool {
 }
 
 pub spec fn is_open_during(trip: Trip, leg: Int, window: Window) -> Bool {
-  is_fit_to_travel(trip.plan.route[leg].forecast, trip.policy.weather, trip.schedule, window)
+  is_fit_to_travel(forecasts_of(trip.plan.route[leg]), trip.policy.weather, trip.schedule, window)
 }

@@ -252,6 +252,6 @@ fn Trip.obstacle_behind(self, from_leg: Size) -> Obstacle? {
 }
 
 fn Trip.obstacle(self, leg: Size, window: Window) -> Obstacle? {
-  hazards = weather.hazards(@plan.route[leg].forecast, @policy.weather, @schedule, window)
+  hazards = weather.hazards(@plan.route[leg].all_forecasts(), @policy.weather, @schedule, window)
   if hazards.is_empty() { none } else { Obstacle { leg, hazards } }
 }

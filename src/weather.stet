@@ -1,4 +1,4 @@
-// Whether a leg's forecast lets the party travel on it.
+// Whether a leg's forecasts let the party travel on it.
 import ./plan { Forecast }
 import ./policy { WeatherLimits }
 import ./schedule { Schedule, Window }
@@ -15,22 +15,31 @@ pub table Hazard | description: Str {
 
 // Returns every reason not to be on a leg during `window`.
 pub fn hazards(
-  leg_forecast: Forecast?,
+  forecasts: [Forecast],
   limits: WeatherLimits,
   schedule: Schedule,
   window: Window,
 ) -> List<Hazard> {
-  claim result.is_empty() == is_fit_to_travel(leg_forecast, limits, schedule, window)
+  claim result.is_empty() == is_fit_to_travel(forecasts, limits, schedule, window)
 
-  forecast = leg_forecast else return [:no_forecast]
+  if forecasts.is_empty() { return [:no_forecast] }
+  none_rules = forecasts.all(forecast => overlap(forecast, window) is none)
+  var found = List<Hazard>()
+  if none_rules or not is_covered(window, forecasts) { found.push(:not_covered) }
+  for forecast in forecasts {
+    if none_rules or rules_any_of(window, forecast, forecasts) {
+      found.append(hazards_of(forecast, limits, schedule))
+    }
+  }
+
+  Hazard.all.filter(hazard => found.has(hazard))
+}
+
+fn hazards_of(forecast: Forecast, limits: WeatherLimits, schedule: Schedule) -> List<Hazard> {
   var found = List<Hazard>()
   if forecast.issued > schedule.reviewed { found.push(:not_yet_issued) }
   if schedule.departure - forecast.issued > limits.max_forecast_age_hours * 1h {
     found.push(:too_old)
-  }
-
-  if window.from < forecast.valid_from or window.until > forecast.valid_until {
-    found.push(:not_covered)
   }
 
   if forecast.wind_m_s > limits.max_wind_m_s { found.push(:wind) }
@@ -39,19 +48,77 @@ pub fn hazards(
   found
 }
 
-// The leg has a current forecast, and it's within the limits.
+// It does unless later ones cover all of its part of the window.
+fn rules_any_of(window: Window, forecast: Forecast, forecasts: [Forecast]) -> Bool {
+  overlap(forecast, window) is some(span)
+    and not is_covered(span, forecasts, issued_after: forecast.issued)
+}
+
+// Returns the part of the window that a forecast covers, or none if it at most touches an end.
+fn overlap(forecast: Forecast, window: Window) -> Window? {
+  from = max(forecast.valid_from, window.from)
+  until = min(forecast.valid_until, window.until)
+  if until < from or until == window.from or from == window.until { return none }
+  Window { from, until }
+}
+
+// Whether the forecasts, or those issued after some time, leave no gap in the window.
+fn is_covered(window: Window, forecasts: [Forecast], issued_after: Moment? = none) -> Bool {
+  var reached = window.from
+  loop {
+    start = reached
+    for forecast in forecasts {
+      if issued_after is some(time) and forecast.issued <= time { continue }
+      if forecast.valid_from <= reached <= forecast.valid_until {
+        if forecast.valid_until >= window.until { return true }
+        reached = forecast.valid_until
+      }
+    }
+
+    if reached == start { return false }
+  }
+}
+
+// The proofs count time in ticks of half a microsecond, so that there's a tick inside even the
+// shortest gap between two Moments.
+pub spec fn tick_of(moment: Moment) -> Int { 2 * moment.micros() }
+
+// This leaves out the window's two ends, since a forecast that only touches one doesn't rule.
+pub spec fn is_during(window: Window, tick: Int) -> Bool {
+  tick_of(window.from) < tick < tick_of(window.until)
+}
+
+pub spec fn covers(forecast: Forecast, tick: Int) -> Bool {
+  tick_of(forecast.valid_from) <= tick <= tick_of(forecast.valid_until)
+}
+
+pub spec fn rules_at(forecast: Forecast, forecasts: [Forecast], tick: Int) -> Bool {
+  covers(forecast, tick)
+    and every other in forecasts { not covers(other, tick) or other.issued <= forecast.issued }
+}
+
+// It's current, and within the limits.
+pub spec fn is_good(forecast: Forecast, limits: WeatherLimits, schedule: Schedule) -> Bool {
+  forecast.issued <= schedule.reviewed
+    and schedule.departure - forecast.issued <= limits.max_forecast_age_hours * 1h
+    and forecast.wind_m_s <= limits.max_wind_m_s
+    and forecast.visibility_km >= limits.min_visibility_km
+    and forecast.temperature_c >= limits.min_temperature_c
+}
+
+// All of the window is covered, and each forecast that rules any of it is good.
 pub spec fn is_fit_to_travel(
-  leg_forecast: Forecast?,
+  forecasts: [Forecast],
   limits: WeatherLimits,
   schedule: Schedule,
   window: Window,
 ) -> Bool {
-  leg_forecast is some(forecast)
-    and forecast.issued <= schedule.reviewed
-    and schedule.departure - forecast.issued <= limits.max_forecast_age_hours * 1h
-    and forecast.valid_from <= window.from
-    and window.until <= forecast.valid_until
-    and forecast.wind_m_s <= limits.max_wind_m_s
-    and forecast.visibility_km >= limits.min_visibility_km
-    and forecast.temperature_c >= limits.min_temperature_c
+  opaque
+  window.from < window.until and every tick: Int {
+    if is_during(window, tick) {
+      any forecast in forecasts { covers(forecast, tick) } and every forecast in forecasts {
+        if rules_at(forecast, forecasts, tick) { is_good(forecast, limits, schedule) }
+      }
+    }
+  }
 }
