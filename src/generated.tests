@@ -9,6 +9,7 @@ import ./plan { Forecast, Leg, Person, Plan, Sled, Snowmobile, Training }
 import ./policy { Policy, Reserves, WeatherLimits }
 import ./review { Review }
 import ./samples { at }
+import ./schedule { Schedule, Window }
 import ./units { Tenths, Thousandths }
 import ./weather
 
@@ -44,7 +45,17 @@ pub fn Case.new(seed: u64) -> Case {
     if rng.below(4) == 0 { leg.to = "Camp" }
   }
 
-  Case { policy, plan: Plan { camp: "Camp", departure, people, snowmobiles, route }, now }
+  // Some legs have several forecasts. These are drawn last, since other tests rely on what some
+  // seeds give before this.
+  plan = Plan { camp: "Camp", departure, people, snowmobiles, route }
+  for n, stage in Schedule(plan, now).stages {
+    if route[n].forecast is some(forecast) and rng.below(2) == 0 {
+      forecasts = any_periods(edit rng, policy.weather, forecast, stage.window)
+      route[n] = Leg { ..route[n], forecast: none, forecasts }
+    }
+  }
+
+  Case { policy, plan: Plan { ..plan, route }, now }
 }
 
 pub fn Case.review(self) -> Review { Review(@policy, @plan, @now) }
@@ -161,6 +172,37 @@ fn any_forecast(
     visibility_km: limits.min_visibility_km + Thousandths.units(margin(edit rng, 5000)),
     temperature_c: limits.min_temperature_c + Tenths.units(margin(edit rng, 100)),
   }
+}
+
+// Cuts a forecast into periods, which may not quite meet, and adds earlier and later issues.
+fn any_periods(
+  edit rng: Rng,
+  limits: WeatherLimits,
+  whole: Forecast,
+  on_leg: Window,
+) -> List<Forecast> {
+  times = [on_leg.from - 1h, on_leg.from, on_leg.from + 1m, on_leg.until, on_leg.until + 1h]
+  var periods = List<Forecast>(), rest = whole
+  for cut in times {
+    if rng.below(2) == 0 { continue }
+    periods.push(Forecast { ..rest, valid_until: cut })
+    rest.valid_from = cut + pick(edit rng, [0, 0, 0, 1, -1]) * 1us
+  }
+
+  periods.push(rest)
+  for _ in 0..rng.below(3) {
+    periods.push(Forecast {
+      issued: whole.issued + pick(edit rng, [-1, 0, 1, 3600]) * 1s,
+      valid_from: times[rng.below(times.size - 1)],
+      valid_until: times[1 + rng.below(times.size - 1)],
+      wind_m_s: limits.max_wind_m_s + Thousandths.units(rng.below(2)),
+      visibility_km: limits.min_visibility_km - pick_quantity(edit rng, [0, 1]),
+      temperature_c: limits.min_temperature_c - Tenths.units(pick(edit rng, [0, 1])),
+    })
+  }
+
+  rng.shuffle(edit periods)
+  periods
 }
 
 fn first_cases() -> List<Case> { List.filled_by(300, seed => Case(u64(seed))) }

@@ -1,8 +1,10 @@
 // Compares the review with a slow, plain model on generated trips, and tries the rules on them.
+import random
 import ./amount { Amount }
 import ./finding { Obstacle, Response, Scenario }
 import ./generated { Case }
-import ./plan { Leg, Plan, Sled }
+import ./plan { Forecast, Leg, Plan, Sled }
+import ./samples
 import ./units { Quantity, SkillCounts, Thousandths }
 import ./weather { Hazard }
 
@@ -66,19 +68,39 @@ fn Case.has_skills(self, required: SkillCounts) -> Bool {
   required.all((skill, count) => @trained(skill) >= count)
 }
 
+// The forecasts that rule at each time between these two when one starts or ends, and halfway from
+// each such time to the next. Times are doubled, so that halfway is a whole number.
+fn rulers_between(forecasts: [Forecast], from: Moment, until: Moment) -> List<List<Forecast>> {
+  changes = (
+    forecasts.map(each => each.valid_from) + forecasts.map(each => each.valid_until)
+  ).filter(time => from < time < until)
+  edges = (changes + [from, until]).sorted()
+  var doubled = changes.map(time => 2 * time.micros())
+  for n in 1..edges.size { doubled.push(edges[n - 1].micros() + edges[n].micros()) }
+  doubled.map(time => {
+    covering = forecasts.filter(
+      each => 2 * each.valid_from.micros() <= time <= 2 * each.valid_until.micros()
+    )
+    covering.filter(each => each.issued == covering.map(other => other.issued).max())
+  })
+}
+
 fn Case.hazards(self, leg: Int, until_minute: Int) -> List<Hazard> {
-  forecast = @plan.route[leg].forecast else return [:no_forecast]
+  var all: List<Forecast> = @plan.route[leg].forecasts else []
+  if @plan.route[leg].forecast is some(one) { all.push(one) }
+  if all.is_empty() { return [:no_forecast] }
+  rulers = rulers_between(all, @time_after(@minutes_before(leg)), @time_after(until_minute))
+  judged = if rulers.all(each => each.is_empty()) { all } else { rulers.flat_map(each => each) }
   limits = @policy.weather
-  Hazard.all.filter(hazard => match hazard {
+  Hazard.all.filter(hazard => judged.any(forecast => match hazard {
     :no_forecast => false
     :not_yet_issued => @now < forecast.issued
     :too_old => forecast.issued < @time_after(-60 * limits.max_forecast_age_hours)
-    :not_covered => @time_after(@minutes_before(leg)) < forecast.valid_from
-      or forecast.valid_until < @time_after(until_minute)
+    :not_covered => rulers.any(each => each.is_empty())
     :wind => limits.max_wind_m_s < forecast.wind_m_s
     :visibility => forecast.visibility_km < limits.min_visibility_km
     :cold => forecast.temperature_c < limits.min_temperature_c
-  })
+  }))
 }
 
 fn Case.is_open(self, leg: Int, until_minute: Int) -> Bool {
@@ -443,7 +465,11 @@ test "no return crosses a leg from before the party last left camp" (seed: u64) 
   for n, leg in case.plan.route {
     if leg.to != case.plan.camp { continue }
     var closed = copy case
-    for earlier in 0..=n { closed.plan.route[earlier].forecast = none }
+    for earlier in 0..=n {
+      closed.plan.route[earlier].forecast = none
+      closed.plan.route[earlier].forecasts = none
+    }
+
     for finding in closed.review().findings {
       if finding.scenario is :loss(later, _) and later > n {
         expect case.review().findings.has(finding)
@@ -478,4 +504,44 @@ test "a response that works at a leg's end works halfway along it" (seed: u64) {
       if response.works() { expect halfway.responses[n].works() }
     }
   }
+}
+
+test "the order of a leg's forecasts changes nothing" (seed: u64, order: u64) {
+  case = Case(seed)
+  var shuffled = copy case, rng = random.new(order)
+  for n in 0..case.plan.route.size {
+    if edit shuffled.plan.route[n].forecasts is some(forecasts) { rng.shuffle(edit forecasts) }
+  }
+
+  expect shuffled.review().findings == case.review().findings
+}
+
+test "a list of one is judged as a lone forecast is" (seed: u64) {
+  case = Case(seed)
+  var listed = copy case
+  for n, leg in case.plan.route {
+    only = leg.forecast else continue
+    listed.plan.route[n] = Leg { ..leg, forecast: none, forecasts: [only] }
+  }
+
+  expect listed.review().findings == case.review().findings
+}
+
+// Each of these is a count of half hours, so that ties, gaps and periods that meet are common.
+type HalfHours = Int where 0 <= it <= 9
+data Period { issued: HalfHours, from: HalfHours, until: HalfHours, is_windy: Bool, is_cold: Bool }
+
+test "any jumble of periods agrees with the model" (periods: List<Period>) {
+  forecasts = periods.map(period => Forecast {
+    issued: samples.at("04:00") + period.issued * 30m,
+    valid_from: samples.at("11:30") + period.from * 30m,
+    valid_until: samples.at("11:30") + period.until * 30m,
+    wind_m_s: if period.is_windy { 15 } else { 6 },
+    visibility_km: 10,
+    temperature_c: if period.is_cold { -36 } else { -22 },
+  })
+
+  plan = samples.radar_trip_with(forecasts)
+  case = Case { policy: samples.camp_policy(), plan, now: samples.at("08:00") }
+  expect case.review().trip.examine(:leg(1)).responses == case.model_responses(:leg(1))
 }
