@@ -41,3 +41,7 @@ pub fn radar_trip_with(forecasts: [Forecast]) -> Plan {
   plan.route[1] = Leg { ..plan.route[1], forecast: none, forecasts }
   plan
 }
+
+pub fn afternoon_gale() -> Plan {
+  radar_trip_with([calm("06:00", "14:00"), windy("14:00", "16:00"), calm("16:00", "24:00")])
+}
