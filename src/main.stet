@@ -1,4 +1,4 @@
-// departure-review POLICY PLAN [--at TIME] [--all]
+// departure-review POLICY PLAN [--at TIME] [--all] [--departures HOURS]
 //
 // The command that drives the library: reads the two files and the clock, and prints the report.
 import cli
@@ -6,6 +6,7 @@ import io
 import json
 import system
 import time
+import ./departures { Departures, SearchHours }
 import ./plan { Plan }
 import ./policy { Policy }
 import ./report
@@ -15,11 +16,14 @@ import ./review { Review }
 data Options {
   policy: cli.File,
   plan: cli.File,
-  at: time.Timestamp?,  // review as if at this time, such as 2027-05-14T08:00:00Z, and not now
-  all: Bool,            // list the scenarios that pass too
+  at: time.Timestamp?,       // review as if at this time, such as 2027-05-14T08:00:00Z, and not now
+  all: Bool,                 // list the scenarios that pass too
+  departures: SearchHours?,  // list the departures that pass in this many hours from the review
 }
 
-Options is cli.Cli { policy as "POLICY", plan as "PLAN", at as "--at TIME" }
+Options is cli.Cli {
+  policy as "POLICY", plan as "PLAN", at as "--at TIME", departures as "--departures HOURS"
+}
 
 type BadInput { message: Text }
 
@@ -42,9 +46,13 @@ fn report_error(exit_code: u8, message: Str) -> u8 {
 fn main() -> u8 {
   options = cli.read<Options>("departure-review") catch e { return cli.report(e) }
   review = run_review(options) catch e { return report_error(2, e.message) }
-  io.write_stdout(report.render(review, lists_all: options.all)) catch e {
-    return report_error(3, "the report is incomplete: {e}")
+  text = if options.departures is some(hours) {
+    report.render_with_departures(Departures(review, hours), lists_all: options.all)
+  } else {
+    report.render(review, lists_all: options.all)
   }
+
+  io.write_stdout(text) catch e { return report_error(3, "the report is incomplete: {e}") }
 
   if review.meets_policy() { 0 } else { 1 }
 }

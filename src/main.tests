@@ -86,6 +86,38 @@ test "a leg with both forecast and forecasts exits with 2" with scenarios {
   })
 }
 
+test "--departures searches from the time of the review" with scenarios {
+  with_tool(() => {
+    run = run_command("policy plan --at 2027-05-14T08:00:30Z --departures 2")
+    expect (run.exit_code, run.stderr) == (0, "")
+    expect run.stdout.lines()[3..7] == [
+      "Departures that pass:",
+      "  2027-05-14 08:01 UTC to 2027-05-14 10:00 UTC, where the search ends.",
+      "",
+      "Weakest point:",
+    ]
+  })
+}
+
+test "the exit code is for the planned departure, whatever the search finds" with scenarios {
+  with_tool(() => {
+    write_file("gale", json.encode(samples.afternoon_gale()))
+    expect run_command("policy gale {that_morning} --departures {each(24, 72)}").exit_code == 1
+
+    write_file("brief", json.encode(samples.radar_trip_with([samples.calm("12:00", "15:30")])))
+    run = run_command("policy brief {that_morning} --departures 1")
+    expect run.exit_code == 0 and run.stdout.contains("None, and the forecasts allow none.")
+  })
+}
+
+test "HOURS has to be a whole number from 1 to 72" with scenarios {
+  hours = each("0", "73", "1.5", "-1", "2h", "99999999999999999999", "")
+  with_tool(() => {
+    run = run_command("policy plan {that_morning} --departures {hours}")
+    expect (run.exit_code, run.stdout) == (2, "")
+  })
+}
+
 test "a report that's lost exits with 3" with scenarios {
   with_tool(() => {
     process = start_command("policy plan {that_morning}")

@@ -2,15 +2,24 @@
 import printf
 import time
 import ./amount { Amount, Resource }
+import ./departures { DepartureWindow, Departures }
 import ./finding { Finding, Obstacle, Response, Scenario }
 import ./plan { Plan }
 import ./review { Review, Shortfall }
 import ./units { Thousandths }
 
 // Gives the verdict, the weakest point, what's missing, and the scenarios that fail or all of them.
-pub fn render(review: Review, lists_all: Bool = false) -> Text {
+pub fn render(review: Review, lists_all: Bool = false) -> Text { compose(review, [], lists_all) }
+
+// Gives the same for the departure that was planned, along with the departures that pass.
+pub fn render_with_departures(found: Departures, lists_all: Bool = false) -> Text {
+  compose(found.review, departure_lines(found), lists_all)
+}
+
+fn compose(review: Review, when_to_leave: [Text], lists_all: Bool) -> Text {
   plan = review.trip.plan
   lines = verdict(review)
+    + section("Departures that pass", when_to_leave)
     + weakest_point(review)
     + missing(review)
     + section(
@@ -54,6 +63,22 @@ fn verdict(review: Review) -> List<Text> {
 fn clock_time(moment: Moment) -> Text {
   clock = time.time_of_day(moment)
   "{time.date(moment)} {clock.hour.zero_pad(2)}:{clock.minute.zero_pad(2)} UTC"
+}
+
+fn departure_lines(found: Departures) -> List<Text> {
+  if not found.windows.is_empty() {
+    found.windows.flat_map(window => window_lines(found.review.trip.plan, window))
+  } else if found.forecasts_allow_some {
+    ["None, though the forecasts allow some."]
+  } else {
+    ["None, and the forecasts allow none."]
+  }
+}
+
+fn window_lines(plan: Plan, window: DepartureWindow) -> List<Text> {
+  span = "{clock_time(window.first)} to {clock_time(window.last)}"
+  weakest = window.a_minute_later else return ["{span}, where the search ends."]
+  ["{span}. A minute later:"] + finding_lines(plan, weakest).map(line => "  {line}")
 }
 
 fn weakest_point(review: Review) -> List<Text> {

@@ -1,6 +1,6 @@
 import ./generated { Case }
 import ./plan { Forecast, Leg, Sled }
-import ./samples { at, calm, camp_policy, radar_trip, radar_trip_with, windy }
+import ./samples { afternoon_gale, at, calm, camp_policy, radar_trip, radar_trip_with, windy }
 import ./units { Count }
 
 fn report_on(plan: Plan) -> Text { render(Review(camp_policy(), plan, at("08:00"))) }
@@ -348,4 +348,70 @@ test "a closed leg names the hazards of the forecasts that rule, or of them all 
   )
   expect closes_leg_2([windy("06:00", "12:00"), fog], "{gap}, too much wind, too little visibility")
   expect closes_leg_2([], "no forecast")
+}
+
+fn report_for_a_day(plan: Plan) -> Text {
+  render_with_departures(Departures(Review(camp_policy(), plan, at("08:00")), 24))
+}
+
+fn departures_in(text: Str) -> List<Text> {
+  (_, some(rest)) = text.cut_text("\nDepartures that pass:\n") else return []
+  rest.cut_text("\n\n").0.lines().map(line => Text(line))
+}
+
+test "each window says what fails a minute later" {
+  expect report_for_a_day(afternoon_gale()).starts_with("""
+    FAIL: the plan breaks camp policy in 1 of 13 scenarios.
+    Leaves 2027-05-14 10:00 UTC, due back 2027-05-14 18:00 UTC.
+
+    Departures that pass:
+      2027-05-14 08:00 UTC to 2027-05-14 08:30 UTC. A minute later:
+        Ordinary trip on leg 2 (Weather mast to Radar): FAILS
+          travel as planned: no; leg 2: too much wind
+      2027-05-14 14:00 UTC to 2027-05-14 15:59 UTC. A minute later:
+        Ordinary trip: FAILS
+          travel as planned: no; people trained in first aid (has 1, needs 2)
+
+    Weakest point:
+    """)
+}
+
+test "a window ends when the forecasts would be too old" {
+  var plan = radar_trip()
+  plan.people[1].training[1].valid_through = none
+  for leg in 0..3 {
+    plan.route[leg].forecast = Forecast { ..calm("06:00", "24:00"), valid_until: at("24:00") + 24h }
+  }
+
+  expect departures_in(report_for_a_day(plan)) == [
+    "  2027-05-14 08:00 UTC to 2027-05-14 18:00 UTC. A minute later:",
+    "    Ordinary trip on leg 1 (Camp to Weather mast): FAILS",
+    "      travel as planned: no; leg 1: the forecast is too old",
+  ]
+}
+
+test "with no window, the report says whether the forecasts allow a departure" {
+  var plan = radar_trip()
+  plan.snowmobiles[1].sled.berths = 2
+  expect report_for_a_day(plan) == report_on(plan).replace(
+    "Weakest point:",
+    "Departures that pass:\n  None, though the forecasts allow some.\n\nWeakest point:",
+  )
+
+  expect departures_in(report_for_a_day(radar_trip_with([windy("06:00", "24:00")])))
+    == ["  None, and the forecasts allow none."]
+}
+
+test "a name can't forge a window" {
+  var plan = afternoon_gale()
+  plan.route[1].to = "Radar\n  2027-05-14 09:00 UTC to 2027-05-14 12:00 UTC"
+  expect departures_in(report_for_a_day(plan)).size == 6
+}
+
+test "a search leaves the rest of the report as it was" (seed: u64, lists_all: Bool) {
+  review = Case(seed).review()
+  (head, some(rest)) = render_with_departures(Departures(review, 1), lists_all)
+      .cut_text("Departures that pass:\n")
+    else panic("the section is missing")
+  expect "{head}{rest.cut_text("\n\n").1 else ""}" == render(review, lists_all)
 }
