@@ -6,7 +6,7 @@ return after a breakdown on each leg. It's a Stet library, with a small command 
 | Scenario | To pass, the party needs |
 |-|-|
 | The ordinary trip | A seat each, a driver and fuel for each snowmobile, sleds that can be towed, and the policy's skills |
-| Each leg of it | A current forecast within the limits, and the leg's skills |
+| Each leg of it | Current forecasts within the limits for all of its time, and the leg's skills |
 | The loss of each snowmobile and its sled, on each leg | To turn back or go on to camp (seats, drivers, fuel and forecasts), or else to shelter for `rescue_days` |
 | A storm on each leg | To shelter for `storm_days` |
 
@@ -48,6 +48,57 @@ To write your own files, copy those in [examples/](examples), which use every fi
 [src/policy.stet](src/policy.stet) and [src/plan.stet](src/plan.stet) explain the fields, and show
 which can be left out.
 
+## Forecasts period by period
+
+In place of `forecast`, a leg can give `forecasts`, a list of them in any order. At each moment, the
+one issued last rules, for better or worse, so an update is just added to the list. Any gap in the
+party's time on the leg closes it. In [examples/afternoon-gale.json](examples/afternoon-gale.json),
+leg 2 has three periods, with a gale from 14:00 to 16:00:
+
+```json
+"forecasts": [
+  {
+    "issued": "2027-05-14T06:00:00Z",
+    "valid_from": "2027-05-14T06:00:00Z", "valid_until": "2027-05-14T14:00:00Z",
+    "wind_m_s": 6, "visibility_km": 10, "temperature_c": -22
+  },
+  {
+    "issued": "2027-05-14T06:00:00Z",
+    "valid_from": "2027-05-14T14:00:00Z", "valid_until": "2027-05-14T16:00:00Z",
+    "wind_m_s": 15, "visibility_km": 10, "temperature_c": -22
+  },
+  {
+    "issued": "2027-05-14T06:00:00Z",
+    "valid_from": "2027-05-14T16:00:00Z", "valid_until": "2027-05-15T00:00:00Z",
+    "wind_m_s": 6, "visibility_km": 10, "temperature_c": -22
+  }
+]
+```
+
+## When to leave
+
+`--departures HOURS` tries the plan as leaving at each whole UTC minute, from the time of the review
+to HOURS later. HOURS is a whole number from 1 to 72.
+
+    tmp/main examples/policy.json examples/afternoon-gale.json --at 2027-05-14T08:00:00Z --departures 24
+
+```text
+FAIL: the plan breaks camp policy in 1 of 13 scenarios.
+Leaves 2027-05-14 10:00 UTC, due back 2027-05-14 18:00 UTC.
+
+Departures that pass:
+  2027-05-14 08:00 UTC to 2027-05-14 08:30 UTC. A minute later:
+    Ordinary trip on leg 2 (Weather mast to Radar): FAILS
+      travel as planned: no; leg 2: too much wind
+  2027-05-14 14:00 UTC to 2027-05-14 15:59 UTC. A minute later:
+    Ordinary trip: FAILS
+      travel as planned: no; people trained in first aid (has 1, needs 2)
+```
+
+The rest of the report follows. It and the exit code are still for the departure that was planned. If
+no minute passes, the report says whether the forecasts allow any, by leaving every leg of the
+ordinary trip open.
+
 ## Call it
 
 Add it to your project with `stet add FOLDER camp/departure_review`, where FOLDER is this one.
@@ -66,9 +117,29 @@ pub fn advise(policy_json: [u8], plan_json: [u8], now: Moment) {
 `scenario_title`, `shortfall_line` and `resource_name(shortfall.resource)` give the report's own words,
 with no indent or line ending, and with any control characters in names replaced.
 `review.party_gaps()` is empty unless the party needs a second snowmobile or more people.
-`review.findings` has every scenario's figures, and `departure_review.render(review)` gives the text
-above. [departure_review.stet](departure_review.stet) lists the other types. The library
+`review.findings` has every scenario's figures, and `departure_review.render(review)` gives the
+report. [departure_review.stet](departure_review.stet) lists the other types. The library
 reads no files and no clock.
+
+To find when the party could leave, search from a review:
+
+```stet
+import camp/departure_review { Departures, Review, scenario_title }
+
+pub fn say_when(review: Review) {
+  found = Departures(review, 24)
+  Console.print("The forecasts allow a departure: {found.forecasts_allow_some}")
+  for window in found.windows {
+    Console.print("{window.first} to {window.last}")
+    if window.a_minute_later is some(finding) {
+      Console.print("Then this fails: {scenario_title(review, finding.scenario)}")
+    }
+  }
+}
+```
+
+`departure_review.render_with_departures(found)` gives the command's text. Like `render`, it takes
+`lists_all: true` for `--all`.
 
 ## What's proved
 

@@ -6,6 +6,7 @@ pub module
 
 import ./src/amount
 import ./src/coverage
+import ./src/departures
 import ./src/finding
 import ./src/plan
 import ./src/policy
@@ -58,6 +59,11 @@ pub type Amount = amount.Amount
 pub type Resource = amount.Resource
 pub type Coverage = coverage.Coverage
 
+// A search for the times at which the party could leave.
+pub type Departures = departures.Departures
+pub type DepartureWindow = departures.DepartureWindow
+pub type SearchHours = departures.SearchHours
+
 // The plan as it was scheduled.
 pub type Trip = trip.Trip
 pub type Schedule = schedule.Schedule
@@ -68,6 +74,11 @@ pub type Window = schedule.Window
 // Gives the verdict, the weakest point, what's missing, and the scenarios that fail or all of them.
 pub fn render(reviewed: Review, lists_all: Bool = false) -> Text {
   report.render(reviewed, lists_all)
+}
+
+// Gives the same for the review that was searched from, along with the departures that pass.
+pub fn render_with_departures(found: Departures, lists_all: Bool = false) -> Text {
+  report.render_with_departures(found, lists_all)
 }
 
 // The next three give parts of that text, with no indent or line ending. As it does, they replace
@@ -81,7 +92,8 @@ pub fn shortfall_line(reviewed: Review, shortfall: Shortfall) -> Text {
   report.printable(report.shortfall_line(reviewed.trip.plan, shortfall))
 }
 
-// Such as "Storm on leg 3 (Radar to Camp)". The scenario has to be one of this review's.
+// Such as "Storm on leg 3 (Radar to Camp)". The scenario has to be one of this review's, or of a
+// search from it.
 pub fn scenario_title(reviewed: Review, scenario: Scenario) -> Text {
   report.printable(report.title(reviewed.trip.plan, scenario))
 }

@@ -110,6 +110,18 @@ test "the exit code is for the planned departure, whatever the search finds" wit
   })
 }
 
+test "the library gives the command's departures, with or without --all" with scenarios {
+  plan = samples.afternoon_gale()
+  found = Departures(Review(samples.camp_policy(), plan, samples.at("08:00")), 24)
+  (option, lists_all) = each(("", false), ("--all", true))
+  with_tool(() => {
+    write_file("gale", json.encode(plan))
+    run = run_command("policy gale {that_morning} --departures 24 {option}")
+    expect run.stdout == departure_review.render_with_departures(found, lists_all)
+    expect run.stdout.contains("All scenarios:") == lists_all
+  })
+}
+
 test "HOURS has to be a whole number from 1 to 72" with scenarios {
   hours = each("0", "73", "1.5", "-1", "2h", "99999999999999999999", "")
   with_tool(() => {

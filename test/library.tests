@@ -1,10 +1,11 @@
 // Imports the library by its name, and so sees only what another project would.
-import departure_review { Plan, Policy, Review, Shortfall, Sled }
+import departure_review { Departures, Plan, Policy, Review, Shortfall, Sled }
 import departure_review { resource_name, scenario_title, shortfall_line }
 import time
 
 const policy_json: [u8] = embed "../examples/policy.json"
 const plan_json: [u8] = embed "../examples/radar-trip.json"
+const gale_json: [u8] = embed "../examples/afternoon-gale.json"
 const readme: [u8] = embed "../README.md"
 
 fn review_of(plan: Plan) -> Review {
@@ -59,4 +60,25 @@ test "another project can ask for all of the scenarios" {
 test "another project that doesn't ask for them gets the report in README.md" {
   text = departure_review.render(review_of(Plan.from_json(plan_json)))
   expect readme.contains("```text\n{text}```")
+}
+
+test "another project can find when the party could leave, and name what fails after that" {
+  review = review_of(Plan.from_json(gale_json))
+  found = Departures(review, 24)
+
+  expect found.forecasts_allow_some
+  expect found.windows.map(each => (some(each.first), some(each.last))) == [
+    (time.parse("2027-05-14T08:00:00Z"), time.parse("2027-05-14T08:30:00Z")),
+    (time.parse("2027-05-14T14:00:00Z"), time.parse("2027-05-14T15:59:00Z")),
+  ]
+
+  failures = found.windows.filter_map(each => each.a_minute_later)
+  expect failures.map(each => scenario_title(review, each.scenario))
+    == ["Ordinary trip on leg 2 (Weather mast to Radar)", "Ordinary trip"]
+}
+
+test "another project gets the departures in README.md" {
+  found = Departures(review_of(Plan.from_json(gale_json)), 24)
+  text = departure_review.render_with_departures(found)
+  expect readme.contains("```text\n{text.cut_text("\nWeakest point:").0}```")
 }
