@@ -22,11 +22,19 @@ pub fn hazards(
 ) -> List<Hazard> {
   claim result.is_empty() == is_fit_to_travel(forecasts, limits, schedule, window)
 
+  prove window.from >= window.until or is_during(window, tick_of(window.from) + 1)
   if forecasts.is_empty() { return [:no_forecast] }
   none_rules = forecasts.all(forecast => overlap(forecast, window) is none)
   var found = List<Hazard>()
   if none_rules or not is_covered(window, forecasts) { found.push(:not_covered) }
-  for forecast in forecasts {
+  spec has_no_gap = found.is_empty()
+  proof inside_is_covered_with_its_ends(window, forecasts, none)
+  for at, forecast in forecasts {
+    invariant found.is_empty()
+      == (has_no_gap and every done in forecasts[..at] {
+        is_good(done, limits, schedule) or not rules_during(window, done, forecasts)
+      })
+
     if none_rules or rules_any_of(window, forecast, forecasts) {
       found.append(hazards_of(forecast, limits, schedule))
     }
@@ -36,6 +44,8 @@ pub fn hazards(
 }
 
 fn hazards_of(forecast: Forecast, limits: WeatherLimits, schedule: Schedule) -> List<Hazard> {
+  claim result.is_empty() == is_good(forecast, limits, schedule)
+
   var found = List<Hazard>()
   if forecast.issued > schedule.reviewed { found.push(:not_yet_issued) }
   if schedule.departure - forecast.issued > limits.max_forecast_age_hours * 1h {
@@ -50,8 +60,16 @@ fn hazards_of(forecast: Forecast, limits: WeatherLimits, schedule: Schedule) -> 
 
 // It does unless later ones cover all of its part of the window.
 fn rules_any_of(window: Window, forecast: Forecast, forecasts: [Forecast]) -> Bool {
-  overlap(forecast, window) is some(span)
-    and not is_covered(span, forecasts, issued_after: forecast.issued)
+  claim if window.from < window.until { result == rules_during(window, forecast, forecasts) }
+
+  span = overlap(forecast, window) else return false
+  proof inside_is_covered_with_its_ends(span, forecasts, forecast.issued)
+  prove every tick: Int {
+    rules_at(forecast, forecasts, tick)
+      == (covers(forecast, tick) and not any_covers(forecasts, forecast.issued, tick))
+  }
+
+  not is_covered(span, forecasts, issued_after: forecast.issued)
 }
 
 // Returns the part of the window that a forecast covers, or none if it at most touches an end.
@@ -64,10 +82,28 @@ fn overlap(forecast: Forecast, window: Window) -> Window? {
 
 // Whether the forecasts, or those issued after some time, leave no gap in the window.
 fn is_covered(window: Window, forecasts: [Forecast], issued_after: Moment? = none) -> Bool {
+  require window.from <= window.until
+  claim result == covers_all_of(window, forecasts, issued_after)
+
   var reached = window.from
   loop {
+    invariant reached == window.from
+      or (window.from < reached < window.until
+        and covers_all_of(Window { ..window, until: reached }, forecasts, issued_after))
+
     start = reached
-    for forecast in forecasts {
+    for at, forecast in forecasts {
+      invariant reached == window.from
+        or (window.from < reached < window.until
+          and covers_all_of(Window { ..window, until: reached }, forecasts, issued_after))
+      invariant reached > start
+        or (reached == start
+          and not any_covers(
+            forecasts[..at],
+            issued_after,
+            min(tick_of(start) + 1, tick_of(window.until)),
+          ))
+
       if issued_after is some(time) and forecast.issued <= time { continue }
       if forecast.valid_from <= reached <= forecast.valid_until {
         if forecast.valid_until >= window.until { return true }
@@ -90,6 +126,48 @@ pub spec fn is_during(window: Window, tick: Int) -> Bool {
 
 pub spec fn covers(forecast: Forecast, tick: Int) -> Bool {
   tick_of(forecast.valid_from) <= tick <= tick_of(forecast.valid_until)
+}
+
+spec fn any_covers(forecasts: [Forecast], issued_after: Moment?, tick: Int) -> Bool {
+  any forecast in forecasts {
+    covers(forecast, tick) and not (issued_after is some(time) and forecast.issued <= time)
+  }
+}
+
+spec fn covers_all_of(window: Window, forecasts: [Forecast], issued_after: Moment?) -> Bool {
+  every tick in tick_of(window.from)..tick_of(window.until) + 1 {
+    any_covers(forecasts, issued_after, tick)
+  }
+}
+
+// Whichever forecast covers the tick next to an end covers that end too.
+proof fn inside_is_covered_with_its_ends(
+  window: Window,
+  forecasts: [Forecast],
+  issued_after: Moment?,
+) {
+  claim if window.from < window.until {
+    covers_all_of(window, forecasts, issued_after) == every tick: Int {
+      if is_during(window, tick) { any_covers(forecasts, issued_after, tick) }
+    }
+  }
+
+  from = tick_of(window.from)
+  until = tick_of(window.until)
+  prove from >= until or (is_during(window, from + 1) and is_during(window, until - 1))
+  prove if any_covers(forecasts, issued_after, from + 1) {
+    any_covers(forecasts, issued_after, from)
+  }
+
+  prove if any_covers(forecasts, issued_after, until - 1) {
+    any_covers(forecasts, issued_after, until)
+  }
+}
+
+spec fn rules_during(window: Window, forecast: Forecast, forecasts: [Forecast]) -> Bool {
+  any tick: Int {
+    is_during(window, tick) and rules_at(forecast, forecasts, tick)
+  }
 }
 
 pub spec fn rules_at(forecast: Forecast, forecasts: [Forecast], tick: Int) -> Bool {
