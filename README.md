@@ -148,6 +148,13 @@ and [src/proved.stet](src/proved.stet) states the harms apart from it.
 
 - A plan meets policy exactly when every scenario in the table passes, and none is skipped.
 - A plan doesn't pass if any leg lacks a current forecast, and nor does a return over such a leg.
+- No trip or return passes if it's on a leg at a moment that no forecast covers, or when a ruling one
+  isn't current or is beyond the limits. The weather closes a leg for no other reason.
+- The order of a leg's forecasts never decides whether it's open.
+- A minute that's tried is in a window exactly when the plan, changed only to leave then, passes its
+  review. Every whole minute of the search is tried, and no window goes beyond them
+  ([src/departures.stet](src/departures.stet)).
+- The forecasts are said to allow a departure exactly when one of those minutes has every leg open.
 - No trip or return passes without a seat for each person on the snowmobiles that are left, and the
   fuel for each of those to reach camp with its reserve.
 - No plan passes with a sled that's too heavy to tow, by its given weight or by its food and fuel.
@@ -166,8 +173,8 @@ and [src/proved.stet](src/proved.stet) states the harms apart from it.
   ([src/mended.stet](src/mended.stet)).
 - A plan that's said to need a second snowmobile or more people doesn't pass.
 
-The proofs start from a policy and a plan that have been read, and stop at the library's `Review`.
-They take the standard library's calendar as given.
+The proofs start from a policy and a plan that have been read, and stop at the library's `Review` and
+`Departures`. They take the standard library's calendar as given.
 
 ## What's only tested
 
@@ -178,13 +185,16 @@ They take the standard library's calendar as given.
   amount on the list is more than some scenario needs.
 - That the list can be added to the plan whenever the report doesn't ask for another review.
 - Which leg and hazards are named when the weather blocks a way, and the order of the scenarios.
+- That the order of the forecasts doesn't change which hazards are named.
+- That windows come earliest first and are never split, and what's said to fail a minute later.
 - That a party which can cope with a loss at the end of a leg can cope partway along it.
 - Reading the files, the report's words and printed figures, and the exit codes.
-- That the library gives the same words as the command, with or without `--all`.
+- That the library gives the same words as the command, with or without `--all` and `--departures`.
 
 Generated policies, plans and times of review are compared with a plain model, figure by figure, and
 are reviewed again with what's missing added. A plan of 300 legs, 50 snowmobiles and 200 people is
-run through the built command.
+run through the built command. So is a search of 72 hours for 6 snowmobiles on 20 legs with 24
+forecasts each, which has to take under 10 seconds.
 
 ## What's checked at run time
 
