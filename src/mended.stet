@@ -116,6 +116,8 @@ proof fn departure_is_mended(before: Trip, after: Trip, amounts: [Amount]) {
 
   // The skills come after the three amounts for travel, and one for each sled.
   skills_are_mended(before, after, amounts[3 + count..], before.policy.party_skills)
+
+  // Each sled can be towed, since what its snowmobile lacked has been made up.
   prove every n in 0..count {
     after.plan.snowmobiles[n].sled.grams() <= after.plan.snowmobiles[n].max_tow_kg.units
   } by {

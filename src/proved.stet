@@ -58,13 +58,6 @@ proof fn an_open_leg_is_safe(trip: Trip, leg: Size, window: Window, moment: Mome
   tick = weather.tick_of(moment) + 1
   prove all == rules.forecasts_of(trip.plan.route[leg])
   prove weather.is_during(window, tick)
-  prove every forecast in all { weather.covers(forecast, tick) == is_for(forecast, moment) }
-  prove any forecast in all { weather.covers(forecast, tick) }
-  prove every forecast in all {
-    if weather.rules_at(forecast, all, tick) {
-      weather.is_good(forecast, trip.policy.weather, trip.schedule)
-    }
-  }
 }
 
 proof fn an_open_leg_has_a_current_forecast(trip: Trip, leg: Size, window: Window) {

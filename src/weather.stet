@@ -64,11 +64,6 @@ fn rules_any_of(window: Window, forecast: Forecast, forecasts: [Forecast]) -> Bo
 
   span = overlap(forecast, window) else return false
   proof inside_is_covered_with_its_ends(span, forecasts, forecast.issued)
-  prove every tick: Int {
-    rules_at(forecast, forecasts, tick)
-      == (covers(forecast, tick) and not any_covers(forecasts, forecast.issued, tick))
-  }
-
   not is_covered(span, forecasts, issued_after: forecast.issued)
 }
 
@@ -87,22 +82,17 @@ fn is_covered(window: Window, forecasts: [Forecast], issued_after: Moment? = non
 
   var reached = window.from
   loop {
+    decreases window.until.micros() - reached.micros()
     invariant reached == window.from
       or (window.from < reached < window.until
         and covers_all_of(Window { ..window, until: reached }, forecasts, issued_after))
 
     start = reached
+    spec next_tick = min(tick_of(start) + 1, tick_of(window.until))
     for at, forecast in forecasts {
-      invariant reached == window.from
-        or (window.from < reached < window.until
-          and covers_all_of(Window { ..window, until: reached }, forecasts, issued_after))
+      // A pass that gets no further has found a gap.
       invariant reached > start
-        or (reached == start
-          and not any_covers(
-            forecasts[..at],
-            issued_after,
-            min(tick_of(start) + 1, tick_of(window.until)),
-          ))
+        or (reached == start and not any_covers(forecasts[..at], issued_after, next_tick))
 
       if issued_after is some(time) and forecast.issued <= time { continue }
       if forecast.valid_from <= reached <= forecast.valid_until {
@@ -155,13 +145,6 @@ proof fn inside_is_covered_with_its_ends(
   from = tick_of(window.from)
   until = tick_of(window.until)
   prove from >= until or (is_during(window, from + 1) and is_during(window, until - 1))
-  prove if any_covers(forecasts, issued_after, from + 1) {
-    any_covers(forecasts, issued_after, from)
-  }
-
-  prove if any_covers(forecasts, issued_after, until - 1) {
-    any_covers(forecasts, issued_after, until)
-  }
 }
 
 spec fn rules_during(window: Window, forecast: Forecast, forecasts: [Forecast]) -> Bool {
