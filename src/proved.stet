@@ -428,7 +428,11 @@ pub proof fn no_reserve_day_outlasts_the_supplies(review: Review, finding: Findi
       and days > 0 {
     left = if finding.scenario is :loss(_, lost) { rules.survivors(review.trip, lost) } else { all }
     people = review.trip.plan.people.size
-    minutes = rules.minutes_through(review.trip.plan, leg) + days * 1440
+    minutes_out = rules.minutes_through(review.trip.plan, leg)
+    minutes = minutes_out + days * 1440
+
+    // Without this step, the search takes much longer.
+    prove are_whole_days_left(days, left, people, rations, minutes_out)
     more_lasts_too(
       people,
       minutes,
