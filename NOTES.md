@@ -1,11 +1,9 @@
 # Notes
 
 ## Open questions about the spec
-- Does a forecast that starts and ends at the same moment cover that moment? It's taken to, which is
-  the safer reading: in the midst of the party's time on a leg it can close the leg, and it never
-  opens one.
-- Should a forecast that ends before it starts be bad input? It never has been, so it's accepted and
-  covers nothing. That means that an update with its times swapped is ignored, even if it's a gale.
+- Should a late plan's report also say "That won't be enough"? Minutes get no line under `Missing:`, so
+  adding all that's listed leaves it late. It's taken not to: rule 7 keeps those words for a lone
+  snowmobile or too few people, and being late is shown just above the list, as the weakest point.
 
 ## Rules that must always hold
 1. Supplies on a lost sled never count toward the remaining reserves.
@@ -18,10 +16,11 @@
    each leg all pass. None is skipped.
 6. No trip or return passes unless every snowmobile on it has the fuel to reach camp.
 7. The weakest point of a plan that fails is a scenario that fails, and what's reported missing is
-   enough to put right all but the weather, or else the report says that it won't be.
+   enough to put right all but the weather and being late, or else the report says that it won't be.
    - Enough means that once it's added to the plan's own snowmobiles and people, every scenario passes
-     but for the legs that their forecasts close. Fuel goes in cans, training goes to people who lack
-     it and lasts until they're due back, and any sled that's made heavier can still be towed.
+     but for the legs that their forecasts close, and an ordinary trip whose only fault is that it's
+     late. Fuel goes in cans, training goes to people who lack it and lasts until they're due back,
+     and any sled that's made heavier can still be towed.
    - The report says that it won't be enough exactly when the plan has a lone snowmobile, or fewer
      people than it needs drivers or people with some one skill. No packing or training mends those.
    - If anything on the list goes on a sled, the report asks for another review with the new weights.
@@ -34,6 +33,8 @@
 11. A minute that's tried is in a window of departures exactly when the plan, changed only to leave
     then, passes its review.
 12. The order in which a leg's forecasts are listed changes nothing.
+13. No plan passes, and no departure is offered, that has the party due back after its `back_by`.
+14. A plan without `back_by` has no limit, and gets the same report as one that's back in time.
 
 ## Other rules
 - After a breakdown, either shelter or a return is enough. A party that loses its only tent passes if
@@ -63,6 +64,13 @@
 - Food and stove fuel are used at the policy's rate from departure, and what's used isn't a reserve.
   After a loss, all of it is taken to have come from the sleds that are left.
 - A plan whose departure has passed is reviewed as leaving now.
+- Only the ordinary trip as a whole is held to `back_by`. A party in trouble comes home when it can.
+- Being due back exactly at `back_by` passes. Any later fails, by minutes that are rounded up. That's
+  the last reason on its line, and is never listed as missing.
+- A `back_by` that's before the departure, or has passed, isn't bad input. The plan is just late.
+- A search for departures keeps `back_by` fixed.
+- A forecast whose `valid_until` isn't after its `valid_from` is bad input, alone or in a list, and
+  the message says where it is.
 - A forecast is current if it has been issued, and is no older than the policy allows at departure.
 - At each moment, of a leg's forecasts that cover it, the one issued last rules, even if it isn't
   current. Those that tie all rule. One that only touches the party's time on the leg doesn't rule.
@@ -73,7 +81,7 @@
 - A leg can't give both `forecast` and `forecasts`, even if the list is empty. One that's `null`
   counts as left out.
 - The forecasts allow a departure if they leave every leg of the ordinary trip open, whatever they say
-  of turning back.
+  of turning back, and however late the party would be.
 - A forecast that's exactly at a limit passes. One that's dated after the review doesn't.
 - Training counts if it's valid through the UTC date on which the party is due back. Skills' names
   have to match exactly.
@@ -81,6 +89,7 @@
   first of any that tie. Shares are compared exactly, and only rounded down to be printed. Bad weather
   counts as none. Seats, berths, stoves, drivers, skills and towing count only when they're short.
 - Weather within its limits is never the weakest point, however close to them it is.
+- A late ordinary trip is always the weakest point. Time to spare never is.
 - What's missing is given for each failed scenario's nearest way out: one that the weather allows,
   then one that isn't short of seats, then the one that's short of the fewest things, or of less of
   the same things, and then the one that covers the largest share. The weight of what's added isn't
