@@ -75,6 +75,9 @@ leg 2 has three periods, with a gale from 14:00 to 16:00:
 ]
 ```
 
+A forecast whose `valid_until` isn't after its `valid_from` is bad input, alone or in a list. The
+message says where it is, counting from 0, so `route[1].forecasts[1]` is leg 2's second forecast.
+
 ## When to leave
 
 `--departures HOURS` tries the plan as leaving at each whole UTC minute, from the time of the review

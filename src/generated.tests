@@ -185,16 +185,19 @@ fn any_periods(
   var periods = List<Forecast>(), rest = whole
   for cut in times {
     if rng.below(2) == 0 { continue }
+    resumes = cut + pick(edit rng, [0, 0, 0, 1, -1]) * 1us
+    if cut <= rest.valid_from or resumes >= rest.valid_until { continue }
     periods.push(Forecast { ..rest, valid_until: cut })
-    rest.valid_from = cut + pick(edit rng, [0, 0, 0, 1, -1]) * 1us
+    rest.valid_from = resumes
   }
 
   periods.push(rest)
   for _ in 0..rng.below(3) {
+    from = rng.below(times.size - 1)
     periods.push(Forecast {
       issued: whole.issued + pick(edit rng, [-1, 0, 1, 3600]) * 1s,
-      valid_from: times[rng.below(times.size - 1)],
-      valid_until: times[1 + rng.below(times.size - 1)],
+      valid_from: times[from],
+      valid_until: times[from + 1 + rng.below(times.size - 1 - from)],
       wind_m_s: limits.max_wind_m_s + Thousandths.units(rng.below(2)),
       visibility_km: limits.min_visibility_km - pick_quantity(edit rng, [0, 1]),
       temperature_c: limits.min_temperature_c - Tenths.units(pick(edit rng, [0, 1])),

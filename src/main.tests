@@ -86,6 +86,20 @@ test "a leg with both forecast and forecasts exits with 2" with scenarios {
   })
 }
 
+test "a forecast that doesn't end after it starts exits with 2, and is pointed out" with scenarios {
+  own = samples.radar_trip().route[1].all_forecasts()
+  updated = json.encode(samples.radar_trip_with(own + [samples.windy("14:00", "23:00", "07:00")]))
+  with_tool(() => {
+    write_file("listed", updated.replace("2027-05-14T23:00", "2027-05-14T00:00"))
+    write_file("alone", plan_json.replace("2027-05-15T00:00", "2027-05-14T06:00"))
+    (file, place) = each(("listed", "route[1].forecasts[1]"), ("alone", "route[0].forecast"))
+    expect run_command("policy {file} {that_morning}") == CommandResult {
+      exit_code: 2,
+      stderr: "departure-review: {file}: \"{place}\": valid_until has to be after valid_from\n",
+    }
+  })
+}
+
 test "--departures searches from the time of the review" with scenarios {
   with_tool(() => {
     run = run_command("policy plan --at 2027-05-14T08:00:30Z --departures 2")

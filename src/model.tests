@@ -532,10 +532,10 @@ type HalfHours = Int where 0 <= it <= 9
 data Period { issued: HalfHours, from: HalfHours, until: HalfHours, is_windy: Bool, is_cold: Bool }
 
 test "any jumble of periods agrees with the model" (periods: List<Period>) {
-  forecasts = periods.map(period => Forecast {
+  forecasts = periods.filter(period => period.from != period.until).map(period => Forecast {
     issued: samples.at("04:00") + period.issued * 30m,
-    valid_from: samples.at("11:30") + period.from * 30m,
-    valid_until: samples.at("11:30") + period.until * 30m,
+    valid_from: samples.at("11:30") + min(period.from, period.until) * 30m,
+    valid_until: samples.at("11:30") + max(period.from, period.until) * 30m,
     wind_m_s: if period.is_windy { 15 } else { 6 },
     visibility_km: 10,
     temperature_c: if period.is_cold { -36 } else { -22 },

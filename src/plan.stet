@@ -85,7 +85,7 @@ pub data Forecast {
   wind_m_s: Quantity,
   visibility_km: Quantity,
   temperature_c: Celsius,
-}
+} where valid_from < valid_until, "valid_until has to be after valid_from"
 
 pub Plan is Json
 

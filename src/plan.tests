@@ -67,3 +67,11 @@ test "a leg can't give both a forecast and a list of them" {
     == `"route[1]": can't have both forecast and forecasts`
   expect refusal(`"km": 30,`, `"km": 30, "forecasts": null,`) == "accepted"
 }
+
+test "a forecast has to end after it starts" {
+  midnight = "2027-05-15T00:00:00Z"
+  too_soon = each("2027-05-14T06:00:00Z", "2027-05-14T05:59:59Z", "2027-05-14T07:00:00+01:00")
+  expect refusal(midnight, too_soon)
+    == `"route[0].forecast": valid_until has to be after valid_from`
+  expect refusal(midnight, "2027-05-14T06:00:00.000001Z") == "accepted"
+}

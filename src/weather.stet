@@ -71,7 +71,7 @@ fn rules_any_of(window: Window, forecast: Forecast, forecasts: [Forecast]) -> Bo
 fn overlap(forecast: Forecast, window: Window) -> Window? {
   from = max(forecast.valid_from, window.from)
   until = min(forecast.valid_until, window.until)
-  if until < from or until == window.from or from == window.until { return none }
+  if until <= from { return none }
   Window { from, until }
 }
 

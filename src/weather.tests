@@ -60,18 +60,6 @@ test "a forecast that's too old does no harm once it's replaced" {
 }
 
 test "an update that only touches the time on the leg doesn't rule" {
-  (from, until) = each(("06:00", "12:00"), ("15:30", "24:00"), ("12:00", "12:00"))
+  (from, until) = each(("06:00", "12:00"), ("15:30", "24:00"))
   expect second_leg_hazards([calm("06:00", "24:00"), windy(from, until, issued: "07:00")]) == []
-}
-
-test "a forecast for a single moment can rule it" {
-  day = calm("06:00", "24:00")
-  expect second_leg_hazards([day, windy("14:00", "14:00", issued: "07:00")]) == [:wind]
-  expect second_leg_hazards([day, windy("14:00", "14:00", issued: "05:00")]) == []
-}
-
-test "a forecast that ends before it starts covers nothing" {
-  backwards = windy("15:00", "13:00", issued: "07:00")
-  expect second_leg_hazards([backwards]) == [:not_covered, :wind]
-  expect second_leg_hazards([backwards, calm("06:00", "24:00")]) == []
 }
