@@ -5,7 +5,7 @@ return after a breakdown on each leg. It's a Stet library, with a small command 
 
 | Scenario | To pass, the party needs |
 |-|-|
-| The ordinary trip | A seat each, a driver and fuel for each snowmobile, sleds that can be towed, and the policy's skills |
+| The ordinary trip | A seat each, a driver and fuel for each snowmobile, sleds that can be towed, the policy's skills, and to be due back by any `back_by` |
 | Each leg of it | Current forecasts within the limits for all of its time, and the leg's skills |
 | The loss of each snowmobile and its sled, on each leg | To turn back or go on to camp (seats, drivers, fuel and forecasts), or else to shelter for `rescue_days` |
 | A storm on each leg | To shelter for `storm_days` |
@@ -44,7 +44,7 @@ needs a second snowmobile or more people, and asks for another review if the lis
 `--all` lists the scenarios that passed too. Without `--at`, the review is as of now. The exit code is
 0 for a pass, 1 for a fail, 2 for input that can't be used and 3 if the report couldn't be written.
 
-To write your own files, copy those in [examples/](examples), which use every field.
+To write your own files, copy those in [examples/](examples), which use every field but `back_by`.
 [src/policy.stet](src/policy.stet) and [src/plan.stet](src/plan.stet) explain the fields, and show
 which can be left out.
 
@@ -102,6 +102,34 @@ The rest of the report follows. It and the exit code are still for the departure
 no minute passes, the report says whether the forecasts allow any, by leaving every leg of the
 ordinary trip open.
 
+## When to be back
+
+A plan may give `back_by`, a time in the same form as `departure`, such as the end of the radio watch.
+If it's left out or `null`, there's no limit.
+
+```json
+"departure": "2027-05-14T10:00:00Z",
+"back_by": "2027-05-14T20:00:00Z",
+```
+
+The ordinary trip fails if the party is due back after it, even by a second, and is then always the
+weakest point. The minutes are rounded up. They aren't listed as missing, so adding what's on that
+list still leaves the plan late. A return after a loss isn't held to `back_by`, since a party in
+trouble comes home when it can.
+
+`--departures` keeps `back_by` fixed while it moves the departure. With those two lines, the radar
+trip's report begins:
+
+```text
+PASS: the plan meets camp policy in all 13 scenarios.
+Leaves 2027-05-14 10:00 UTC, due back 2027-05-14 18:00 UTC.
+
+Departures that pass:
+  2027-05-14 08:00 UTC to 2027-05-14 12:00 UTC. A minute later:
+    Ordinary trip: FAILS
+      travel as planned: no; due back 1 minute late
+```
+
 ## Call it
 
 Add it to your project with `stet add FOLDER camp/departure_review`, where FOLDER is this one.
@@ -143,6 +171,9 @@ pub fn say_when(review: Review) {
 
 `departure_review.render_with_departures(found)` gives the command's text. Like `render`, it takes
 `lists_all: true` for `--all`.
+
+For any finding, such as `review.weakest()` or a window's `a_minute_later`,
+`finding.best_response().minutes_late` is the number in `due back 30 minutes late`, or 0 if it isn't late.
 
 ## What's proved
 

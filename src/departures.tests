@@ -80,3 +80,15 @@ test "the windows agree with a review of each minute" (seed: u64, passes_as_plan
     each => each.findings[1..case.plan.route.size + 1].all(leg => leg.responses[0].obstacle is none)
   )
 }
+
+test "back_by stays fixed while the departure moves" {
+  morning = (at("08:00"), at("08:30"))
+  expect search(samples.back_by("22:00", afternoon_gale()), 24).spans()
+    == [morning, (at("14:00"), at("14:00"))]
+  expect search(samples.back_by("21:59", afternoon_gale()), 24).spans() == [morning]
+}
+
+test "the forecasts can allow a departure that back_by doesn't" {
+  found = search(samples.back_by("15:59"), 24)
+  expect found.windows.is_empty() and found.forecasts_allow_some
+}

@@ -28,10 +28,11 @@ pub data Response {
   action: Action,
   amounts: List<Amount>,
   obstacle: Obstacle? = none,  // The first leg on the way that can't be traveled.
+  minutes_late: Size = 0,  // Past the plan's `back_by`, rounded up. Only `:whole_trip` can be late.
 }
 
 pub fn Response.works(self) -> Bool {
-  @obstacle is none and @amounts.all(amount => amount.is_enough())
+  @obstacle is none and @minutes_late == 0 and @amounts.all(amount => amount.is_enough())
 }
 
 pub fn Response.shortages(self) -> List<Amount> {
@@ -43,17 +44,17 @@ pub fn Response.scarcest(self) -> Amount? {
   @amounts[try find_least(@amounts.map(amount => amount.coverage()))]
 }
 
-// Returns the coverage of its scarcest resource, or nothing if the way is blocked.
+// Returns the coverage of its scarcest resource, or nothing if it's late or the way is blocked.
 pub fn Response.coverage(self) -> Coverage {
   claim result.is_full() == @works()
-  claim if @obstacle is none {
+  claim if @obstacle is none and @minutes_late == 0 {
     every amount in @amounts { not is_smaller_share(amount.coverage(), result) }
       and (result == ample or any amount in @amounts { amount.coverage() == result })
   } else {
     result.have == 0
   }
 
-  if @obstacle is not none { return nothing }
+  if @obstacle is not none or @minutes_late > 0 { return nothing }
   @scarcest()?.coverage() else ample
 }
 

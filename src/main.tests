@@ -118,6 +118,9 @@ test "the exit code is for the planned departure, whatever the search finds" wit
     write_file("gale", json.encode(samples.afternoon_gale()))
     expect run_command("policy gale {that_morning} --departures {each(24, 72)}").exit_code == 1
 
+    write_file("timed", json.encode(samples.back_by("22:00", samples.afternoon_gale())))
+    expect run_command("policy timed {that_morning} --departures 24").exit_code == 1
+
     write_file("brief", json.encode(samples.radar_trip_with([samples.calm("12:00", "15:30")])))
     run = run_command("policy brief {that_morning} --departures 1")
     expect run.exit_code == 0 and run.stdout.contains("None, and the forecasts allow none.")
@@ -133,6 +136,52 @@ test "the library gives the command's departures, with or without --all" with sc
     run = run_command("policy gale {that_morning} --departures 24 {option}")
     expect run.stdout == departure_review.render_with_departures(found, lists_all)
     expect run.stdout.contains("All scenarios:") == lists_all
+  })
+}
+
+// Adds a `back_by`, which is given as JSON, to the text of a plan.
+fn with_back_by(plan: [u8], value: Str) -> List<u8> {
+  plan.replace(`"departure"`, `"back_by": ` + value + `, "departure"`)
+}
+
+test "a back_by that's null or just met changes nothing in the report" with scenarios {
+  value = each(`null`, `"2027-05-14T18:00:00Z"`, `"2027-05-14T16:00:00-02:00"`)
+  with_tool(() => {
+    write_file("timed", with_back_by(plan_json, value))
+    expect run_command("policy timed {that_morning}") == run_command("policy plan {that_morning}")
+
+    run = run_command("policy timed --all {that_morning}")
+    expect run.exit_code == 0 and run == run_command("policy plan --all {that_morning}")
+
+    // This return would reach camp at 18:15.
+    expect run.stdout.cut_text("Loss of Blue on leg 2").1?.lines()[1] == "    turn back: yes"
+  })
+}
+
+test "a back_by with no date exits with 2" with scenarios {
+  with_tool(() => {
+    write_file("timed", with_back_by(plan_json, `"18:00"`))
+    run = run_command("policy timed {that_morning}")
+    expect (run.exit_code, run.stdout) == (2, "")
+    expect run.stderr.starts_with(`departure-review: timed: "back_by"`)
+  })
+}
+
+test "a window ends at the last minute that has the party back in time" with scenarios {
+  source = with_back_by(plan_json, each(`"2027-05-14T20:00:00Z"`, `"2027-05-14T20:00:30Z"`))
+  review = Review(samples.camp_policy(), Plan.from_json(source), samples.at("08:00"))
+  with_tool(() => {
+    write_file("timed", source)
+    run = run_command("policy timed {that_morning} --departures 24")
+    expect run.exit_code == 0
+    expect run.stdout == departure_review.render_with_departures(Departures(review, 24))
+    expect run.stdout.lines()[3..8] == [
+      "Departures that pass:",
+      "  2027-05-14 08:00 UTC to 2027-05-14 12:00 UTC. A minute later:",
+      "    Ordinary trip: FAILS",
+      "      travel as planned: no; due back 1 minute late",
+      "",
+    ]
   })
 }
 

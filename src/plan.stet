@@ -8,6 +8,7 @@ import ./units { SkillCounts }
 pub data Plan {
   camp: Name,  // Where the route starts and ends.
   departure: Moment,
+  back_by: Moment? = none,  // The latest that the party may be due back, if there's a limit.
   people: People,
   snowmobiles: Snowmobiles,
   route: Route,

@@ -142,11 +142,16 @@ fn outcome(response: Response) -> Text {
   if response.works() { return "yes" }
   var reasons = response.shortages().map(balance)
   if response.obstacle is some(obstacle) { reasons.push(obstacle_text(obstacle)) }
+  if response.minutes_late > 0 { reasons.push(lateness_text(response.minutes_late)) }
   "no; {reasons.join("; ")}"
 }
 
 fn obstacle_text(obstacle: Obstacle) -> Text {
   "leg {obstacle.leg + 1}: {obstacle.hazards.map(hazard => hazard.description).join(", ")}"
+}
+
+fn lateness_text(minutes: Size) -> Text {
+  "due back {minutes} {if minutes == 1 { "minute" } else { "minutes" }} late"
 }
 
 fn balance(amount: Amount) -> Text {

@@ -1,6 +1,8 @@
 import ./generated { Case }
 import ./plan { Forecast, Leg, Sled }
-import ./samples { afternoon_gale, at, calm, camp_policy, radar_trip, radar_trip_with, windy }
+import ./samples {
+  afternoon_gale, at, back_by, calm, camp_policy, radar_trip, radar_trip_with, windy,
+}
 import ./units { Count }
 
 fn report_on(plan: Plan) -> Text { render(Review(camp_policy(), plan, at("08:00"))) }
@@ -414,4 +416,55 @@ test "a search leaves the rest of the report as it was" (seed: u64, lists_all: B
       .cut_text("Departures that pass:\n")
     else panic("the section is missing")
   expect "{head}{rest.cut_text("\n\n").1 else ""}" == render(review, lists_all)
+}
+
+fn weakest_in(text: Str) -> List<Text> {
+  (_, some(rest)) = text.cut_text("\nWeakest point:\n") else panic("there's no weakest point")
+  rest.cut_text("\n\n").0.lines().map(line => Text(line))
+}
+
+test "a plan that's only late has nothing missing" {
+  expect report_on(back_by("17:30")) == """
+    FAIL: the plan breaks camp policy in 1 of 13 scenarios.
+    Leaves 2027-05-14 10:00 UTC, due back 2027-05-14 18:00 UTC.
+
+    Weakest point:
+      Ordinary trip: FAILS
+        travel as planned: no; due back 30 minutes late
+
+    Failed scenarios:
+      Ordinary trip: FAILS
+        travel as planned: no; due back 30 minutes late
+
+    """
+}
+
+test "the minutes late are rounded up, even from a back_by that's before the departure" {
+  (late, words) = each(
+    (1us, "1 minute"),
+    (1s, "1 minute"),
+    (1m, "1 minute"),
+    (61s, "2 minutes"),
+    (24h, "1440 minutes"),
+  )
+  expect report_on(Plan { ..radar_trip(), back_by: at("18:00") - late })
+    .ends_with("travel as planned: no; due back {words} late\n")
+}
+
+test "a late trip is the weakest point, though a loss would leave the party with nothing" {
+  var plan = back_by("17:30")
+  plan.snowmobiles.truncate(1)
+  (now, minutes) = each(("08:00", 30), ("10:45", 75))
+  text = render(Review(camp_policy(), plan, at(now)))
+  expect text.starts_with("FAIL: the plan breaks camp policy in 7 of 10 scenarios.")
+  expect weakest_in(text)
+    == ["  Ordinary trip: FAILS", "    travel as planned: no; due back {minutes} minutes late"]
+}
+
+test "being late comes after the other reasons on its line" {
+  expect departures_in(report_for_a_day(back_by("23:59"))) == [
+    "  2027-05-14 08:00 UTC to 2027-05-14 15:59 UTC. A minute later:",
+    "    Ordinary trip: FAILS",
+    "      travel as planned: no; people trained in first aid (has 1, needs 2); due back 1 minute late",
+  ]
 }

@@ -45,3 +45,7 @@ pub fn radar_trip_with(forecasts: [Forecast]) -> Plan {
 pub fn afternoon_gale() -> Plan {
   radar_trip_with([calm("06:00", "14:00"), windy("14:00", "16:00"), calm("16:00", "24:00")])
 }
+
+pub fn back_by(clock: Str, plan: Plan = radar_trip()) -> Plan {
+  Plan { ..plan, back_by: at(clock) }
+}

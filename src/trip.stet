@@ -100,7 +100,14 @@ fn Trip.whole_trip(self) -> Finding {
   amounts = @transport(@plan.snowmobiles, metres, poured_away: 0)
     + @plan.snowmobiles.map(towing)
     + @skills(@policy.party_skills)
-  Finding { scenario: :whole_trip, responses: [Response { action: :travel, amounts }] }
+  travel = Response { action: :travel, amounts, minutes_late: @minutes_late() }
+  Finding { scenario: :whole_trip, responses: [travel] }
+}
+
+fn Trip.minutes_late(self) -> Size {
+  back_by = @plan.back_by else return 0
+  due_back = @schedule.last_stage().window.until
+  if due_back <= back_by { 0 } else { (due_back - back_by).micros().ceil_div(1m.micros()) }
 }
 
 fn Trip.planned_leg(self, leg: Size) -> Finding {

@@ -82,3 +82,13 @@ test "another project gets the departures in README.md" {
   text = departure_review.render_with_departures(found)
   expect readme.contains("```text\n{text.cut_text("\nWeakest point:").0}```")
 }
+
+test "another project can get the minutes by which the party would be late" {
+  plan = Plan { ..Plan.from_json(plan_json), back_by: time.parse("2027-05-14T20:00:00Z") }
+  found = Departures(review_of(plan), 24)
+  failures = found.windows.filter_map(each => each.a_minute_later)
+  expect failures.map(each => each.best_response().minutes_late) == [1]
+
+  text = departure_review.render_with_departures(found)
+  expect readme.contains("```text\n{text.cut_text("\nWeakest point:").0}```")
+}
