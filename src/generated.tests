@@ -55,7 +55,8 @@ pub fn Case.new(seed: u64) -> Case {
     }
   }
 
-  Case { policy, plan: Plan { ..plan, route }, now }
+  due_back = Schedule(plan, now).last_stage().window.until
+  Case { policy, plan: Plan { ..plan, route, back_by: any_back_by(edit rng, due_back) }, now }
 }
 
 pub fn Case.review(self) -> Review { Review(@policy, @plan, @now) }
@@ -72,6 +73,18 @@ fn pick_quantity(edit rng: Rng, thousandths: [Int]) -> Thousandths {
 // How far inside a limit to be: mostly well inside it or exactly at it, and sometimes just past it.
 fn margin(edit rng: Rng, roomy: Int) -> Int {
   if rng.below(30) == 0 { -1 } else { pick(edit rng, [roomy, 0]) }
+}
+
+// Few are missed, so that whole plans still pass often enough.
+fn any_back_by(edit rng: Rng, due_back: Moment) -> Moment? {
+  gaps = [1us, 30s, 1m, 61s, 30m, 30h]
+  gap = gaps[rng.below(gaps.size)]
+  match rng.below(10) {
+    0..=3 => none
+    4..=6 => due_back + gap
+    7..=8 => due_back
+    else => due_back - gap
+  }
 }
 
 fn any_policy(edit rng: Rng) -> Policy {
@@ -208,7 +221,7 @@ fn any_periods(
   periods
 }
 
-fn first_cases() -> List<Case> { List.filled_by(300, seed => Case(u64(seed))) }
+fn first_cases(count: Size = 300) -> List<Case> { List.filled_by(count, seed => Case(u64(seed))) }
 
 test "the generated plans both pass and fail" {
   expect 15 <= first_cases().count(case => case.review().meets_policy()) <= 285
@@ -234,5 +247,12 @@ test "some generated plans fail only because training expires" {
     }
 
     renewed.review().meets_policy() and not case.review().meets_policy()
+  })
+}
+
+test "some generated plans fail only because they're late" {
+  expect first_cases(1000).any(case => {
+    unlimited = Case { ..case, plan: Plan { ..case.plan, back_by: none } }
+    unlimited.review().meets_policy() and not case.review().meets_policy()
   })
 }

@@ -88,7 +88,7 @@ fn Case.with_what_is_missing(self) -> Case {
   supplied
 }
 
-test "adding what's missing leaves only the weather, unless the party has a gap" (seed: u64) {
+test "adding what's missing leaves only weather and lateness, unless there's a gap" (seed: u64) {
   case = Case(seed)
   before = case.review()
   after = case.with_what_is_missing().review()
@@ -99,7 +99,8 @@ test "adding what's missing leaves only the weather, unless the party has a gap"
   for n, finding in after.findings {
     is_blocked =
       finding.scenario is :leg(_) and before.findings[n].responses[0].obstacle is not none
-    expect finding.passes() == not is_blocked
+    is_late = finding.scenario is :whole_trip and before.findings[n].responses[0].minutes_late > 0
+    expect finding.passes() == not (is_blocked or is_late)
   }
 }
 

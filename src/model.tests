@@ -50,6 +50,14 @@ fn Case.time_after(self, minutes: Int) -> Moment {
   leaves + minutes * 1m
 }
 
+// Puts `back_by` off a minute at a time, until the party would make it.
+fn Case.minutes_late(self) -> Int {
+  back_by = @plan.back_by else return 0
+  var minutes = 0
+  while back_by + minutes * 1m < @time_after(@minutes_for(@plan.route.size)) { minutes += 1 }
+  minutes
+}
+
 // Training lapses at the midnight that ends its last day.
 fn Case.trained(self, skill: Str) -> Int {
   var names = Set<Text>()
@@ -177,6 +185,7 @@ fn Case.model_loss(self, leg: Int, lost: Int) -> Verdict {
 
 fn Case.model(self) -> List<Verdict> {
   sets_out = @gets_home(metres_for(@plan.route))
+    and @minutes_late() == 0
     and @has_skills(@policy.party_skills)
     and @plan.snowmobiles.all(each => grams_to_tow(each.sled) <= each.max_tow_kg.units)
   var ordinary: List<Verdict> = [(:whole_trip, [sets_out], none)]
@@ -269,7 +278,7 @@ fn Case.model_responses(self, scenario: Scenario) -> List<Response> {
       })
 
       amounts = @travel_figures(metres_for(route)) + loads + @skill_figures(@policy.party_skills)
-      [Response { action: :travel, amounts }]
+      [Response { action: :travel, amounts, minutes_late: @minutes_late() }]
     }
     :leg(leg) => {
       obstacle = @first_obstacle([leg], @minutes_before(leg), makes_stops: true)
@@ -297,7 +306,7 @@ fn Case.model_responses(self, scenario: Scenario) -> List<Response> {
 
 // The generated numbers are small enough for a float to tell any two of their ratios apart.
 fn model_share(response: Response) -> F64 {
-  if response.obstacle is not none { return 0.0 }
+  if response.obstacle is not none or response.minutes_late > 0 { return 0.0 }
   var least = F64.infinity()
   for amount in response.amounts {
     counts = amount.have < amount.need or amount.resource is :fuel | :food | :stove_fuel

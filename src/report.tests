@@ -468,3 +468,21 @@ test "being late comes after the other reasons on its line" {
     "      travel as planned: no; people trained in first aid (has 1, needs 2); due back 1 minute late",
   ]
 }
+
+test "back_by changes only the ordinary trip, and only if it's late" (
+  seed: u64,
+  to_spare: Duration,
+) {
+  var case = Case(seed)
+  case.plan.back_by = none
+  unlimited = case.review()
+  case.plan.back_by = unlimited.trip.schedule.last_stage().window.until + to_spare
+  limited = case.review()
+  if to_spare >= 0s {
+    expect render(limited, lists_all: true) == render(unlimited, lists_all: true)
+  } else {
+    expect weakest_in(render(limited))[0] == "  Ordinary trip: FAILS"
+    expect limited.findings[1..] == unlimited.findings[1..]
+    expect lines_under_missing(render(limited)) == lines_under_missing(render(unlimited))
+  }
+}
