@@ -188,6 +188,9 @@ and [src/proved.stet](src/proved.stet) states the harms apart from it.
 - A minute that's tried is in a window exactly when the plan, changed only to leave then, passes its
   review. Every whole minute of the search is tried, and no window goes beyond them
   ([src/departures.stet](src/departures.stet)).
+- No plan passes, and no departure is offered, that has the party due back after its `back_by`.
+- A late ordinary trip is always the weakest point, and its minutes are right, rounded up. `back_by`
+  decides no other scenario, and never fails a trip that's back in time.
 - The forecasts are said to allow a departure exactly when one of those minutes has every leg open.
 - No trip or return passes without a seat for each person on the snowmobiles that are left, and the
   fuel for each of those to reach camp with its reserve.
@@ -198,13 +201,14 @@ and [src/proved.stet](src/proved.stet) states the harms apart from it.
 - Each figure for what the party has and needs is right ([src/figures.stet](src/figures.stet)), except
   for how much fuel it has beyond its need, and a sled's exact weight.
 - The weakest point is the scenario whose best way out covers the smallest share of a need, going by
-  those figures, and the first of any that tie. It fails exactly when the plan does.
+  those figures, and the first of any that tie. A way that's closed or late covers none. The weakest
+  point fails exactly when the plan does.
 - The list of what's missing gives the most that any scenario's nearest way out lacks of each thing.
 - It never asks for seats to get through a breakdown. It asks for them exactly when the ordinary trip
   is short of them, and for just as many as that lacks.
 - If all of that is added to the plan's own snowmobiles and people, no sled is overloaded by it, and
-  nothing else changes, every scenario passes but for legs that their forecasts close
-  ([src/mended.stet](src/mended.stet)).
+  nothing else changes, every scenario passes but for legs that their forecasts close, and an ordinary
+  trip whose only fault is that it's late ([src/mended.stet](src/mended.stet)).
 - A plan that's said to need a second snowmobile or more people doesn't pass.
 
 The proofs start from a policy and a plan that have been read, and stop at the library's `Review` and
@@ -221,6 +225,8 @@ The proofs start from a policy and a plan that have been read, and stop at the l
 - Which leg and hazards are named when the weather blocks a way, and the order of the scenarios.
 - That the order of the forecasts doesn't change which hazards are named.
 - That windows come earliest first and are never split, and what's said to fail a minute later.
+- That a `back_by` which is met changes nothing in the report, and that one which is missed changes
+  nothing under `Missing:` or in another scenario's lines.
 - That a party which can cope with a loss at the end of a leg can cope partway along it.
 - Reading the files, the report's words and printed figures, and the exit codes.
 - That the library gives the same words as the command, with or without `--all` and `--departures`.
@@ -232,5 +238,5 @@ forecasts each, which has to take under 10 seconds.
 
 ## What's checked at run time
 
-Ranges, distinct names and a route that ends at camp are checked as a plan is read or built. Overflow
-stops the program, with no verdict and exit code 101.
+Ranges, distinct names, forecasts that end after they start and a route that ends at camp are checked
+as a plan is read or built. Overflow stops the program, with no verdict and exit code 101.

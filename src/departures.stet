@@ -1,6 +1,7 @@
 // When the party could leave: the plan is reviewed again as leaving at each minute.
 import ./finding { Finding }
 import ./plan { Plan }
+import ./proved { a_late_trip_fails_and_is_the_weakest_point, is_out_too_long }
 import ./review { Review }
 import ./rules
 
@@ -33,6 +34,13 @@ pub fn Departures.new(review: Review, hours: SearchHours) -> Departures {
     is_tried(now, hours, window.first) and is_tried(now, hours, window.last)
   }
 
+  // No time in a window has the party due back after its `back_by`.
+  claim every window in result.windows {
+    every leaves: Moment {
+      if leaves <= window.last { not is_out_too_long(review.trip.plan, leaves) }
+    }
+  }
+
   claim result.forecasts_allow_some == any minute: Moment {
     is_tried(now, hours, minute) and forecasts_allow(leaving_at(review, minute))
   }
@@ -46,6 +54,7 @@ pub fn Departures.new(review: Review, hours: SearchHours) -> Departures {
         and window.last <= minutes[at - 1]
         and is_tried(now, hours, window.first)
         and is_tried(now, hours, window.last)
+        and not is_out_too_long(review.trip.plan, window.last)
     }
 
     invariant if open is some(window) {
@@ -53,6 +62,7 @@ pub fn Departures.new(review: Review, hours: SearchHours) -> Departures {
         and window.first <= window.last
         and window.last == minutes[at - 1]
         and is_tried(now, hours, window.first)
+        and not is_out_too_long(review.trip.plan, window.last)
     }
 
     invariant every done in minutes[..at] {
@@ -64,6 +74,10 @@ pub fn Departures.new(review: Review, hours: SearchHours) -> Departures {
       == any done in minutes[..at] { forecasts_allow(leaving_at(review, done)) }
 
     trial = leaving_at(review, minute)
+    prove if is_out_too_long(review.trip.plan, minute) { not trial.meets_policy() } by {
+      a_late_trip_fails_and_is_the_weakest_point(trial)
+    }
+
     if forecasts_allow(trial) { forecasts_allow_some = true }
     if trial.meets_policy() {
       open = DepartureWindow { first: open?.first else minute, last: minute, a_minute_later: none }
@@ -96,6 +110,7 @@ fn leaving_at(review: Review, departure: Moment) -> Review {
   claim identical(result.trip.policy, review.trip.policy)
     and identical(result.trip.plan, Plan { ..review.trip.plan, departure })
     and result.trip.schedule.reviewed == review.trip.schedule.reviewed
+    and result.trip.schedule.departure == max(departure, review.trip.schedule.reviewed)
 
   trip = review.trip
   Review(trip.policy, Plan { ..trip.plan, departure }, trip.schedule.reviewed)

@@ -4,8 +4,8 @@ import ./finding { Finding }
 import ./fuel { exact_top_up, is_fuel_figure }
 import ./plan { Snowmobile }
 import ./rules {
-  is_open, is_open_to_recross, is_part_of, metres_going_on, metres_of, metres_turning_back,
-  minutes_through, outing, survivors, trained,
+  due_back, is_open, is_open_to_recross, is_part_of, metres_going_on, metres_of,
+  metres_turning_back, minutes_through, outing, survivors, trained,
 }
 import ./shelter { are_shelter_figures }
 import ./trip { Trip }
@@ -17,6 +17,7 @@ pub spec fn has_right_figures(trip: Trip, finding: Finding) -> Bool {
     :whole_trip => finding.responses is [travel]
       and travel.obstacle is none
       and are_departure_figures(trip, travel.amounts)
+      and are_minutes_late(trip, travel.minutes_late)
     :leg(leg) => finding.responses is [travel]
       and (travel.obstacle is none) == is_open(trip, leg)
       and are_skill_figures(trip, travel.amounts, trip.plan.route[leg].skills)
@@ -33,6 +34,13 @@ pub spec fn are_departure_figures(trip: Trip, amounts: [Amount]) -> Bool {
     and are_travel_figures(trip, amounts[..3], all, metres_of(trip.plan.route), 0)
     and every n in 0..all.size { is_towing_figure(amounts[3 + n], all[n]) }
     and are_skill_figures(trip, amounts[3 + all.size..], trip.policy.party_skills)
+}
+
+// They're the fewest whole minutes by which `back_by` would have to be put off.
+pub spec fn are_minutes_late(trip: Trip, minutes: Int) -> Bool {
+  back_by = trip.plan.back_by else return minutes == 0
+  micros_late = max(due_back(trip).micros() - back_by.micros(), 0)
+  (minutes - 1) * 60_000_000 < micros_late <= minutes * 60_000_000
 }
 
 pub spec fn are_loss_figures(trip: Trip, finding: Finding, leg: Int, lost: Int) -> Bool {

@@ -115,6 +115,22 @@ pub proof fn no_order_of_forecasts_opens_or_closes_a_leg(
     == weather.hazards(reordered, limits, schedule, window).is_empty()
 }
 
+// A party that leaves then, and makes every drive and every stop but the last, misses `back_by`.
+pub spec fn is_out_too_long(plan: Plan, leaves: Moment) -> Bool {
+  minutes = plan.route.sum(leg => leg.drive_minutes + leg.stop_minutes)
+    - plan.route[plan.route.size - 1].stop_minutes
+  plan.back_by is some(back_by) and back_by < leaves + minutes * 1m
+}
+
+pub proof fn a_late_trip_fails_and_is_the_weakest_point(review: Review) {
+  require is_out_too_long(review.trip.plan, review.trip.schedule.departure)
+  claim not review.meets_policy()
+  claim review.weakest().scenario is :whole_trip
+
+  prove rules.is_late(review.trip)
+  prove review.findings[0].responses[0].minutes_late > 0
+}
+
 pub proof fn no_return_leaves_anyone_behind(review: Review, finding: Finding) {
   require review.findings.has(finding)
 

@@ -15,6 +15,9 @@ pub type Review {
   claim every finding in @findings { is_right(@trip, finding) }
   claim every finding in @findings { has_right_figures(@trip, finding) }
 
+  // The ordinary trip comes first, so that it wins any tie for the weakest point.
+  claim @findings is [first, ..] and first.scenario is :whole_trip
+
   // No scenario is skipped.
   claim every scenario: Scenario {
     if is_part_of(@trip, scenario) {

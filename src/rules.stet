@@ -47,7 +47,7 @@ pub spec fn is_part_of(trip: Trip, scenario: Scenario) -> Bool {
 
 pub spec fn is_passed(trip: Trip, scenario: Scenario) -> Bool {
   match scenario {
-    :whole_trip => can_set_out(trip)
+    :whole_trip => can_set_out(trip) and not is_late(trip)
     :leg(leg) => is_open(trip, leg) and has_skills(trip, trip.plan.route[leg].skills)
     :loss(leg, lost) => can_turn_back(trip, leg, lost)
       or can_go_on(trip, leg, lost)
@@ -97,6 +97,14 @@ pub spec fn can_set_out(trip: Trip) -> Bool {
     and every each in trip.plan.snowmobiles { each.sled.grams() <= each.max_tow_kg.units }
 }
 
+pub spec fn due_back(trip: Trip) -> Moment {
+  trip.schedule.departure + minutes_through(trip.plan, trip.plan.route.size - 1) * 1m
+}
+
+pub spec fn is_late(trip: Trip) -> Bool {
+  trip.plan.back_by is some(back_by) and due_back(trip) > back_by
+}
+
 pub spec fn can_turn_back(trip: Trip, leg: Int, lost: Int) -> Bool {
   so_far = metres_of(trip.plan.route[..leg + 1])
   can_carry(
@@ -142,10 +150,9 @@ pub spec fn has_skills(trip: Trip, required: SkillCounts) -> Bool {
 
 // How many people have a course in the skill that's valid through the date when they're due back.
 pub spec fn trained(trip: Trip, skill: Str) -> Int {
-  plan = trip.plan
-  due_back = time.date(trip.schedule.departure + minutes_through(plan, plan.route.size - 1) * 1m)
-  plan.people.count(person => any course in person.training {
-    course.skill == skill and not (course.valid_through is some(last_day) and last_day < due_back)
+  day = time.date(due_back(trip))
+  trip.plan.people.count(person => any course in person.training {
+    course.skill == skill and not (course.valid_through is some(last_day) and last_day < day)
   })
 }
 

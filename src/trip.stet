@@ -27,6 +27,7 @@ pub fn Trip.new(policy: Policy, plan: Plan, now: Moment) -> Trip {
 // Lists every scenario that the plan has to pass.
 pub fn Trip.scenarios(self) -> List<Scenario> {
   claim every scenario: Scenario { result.has(scenario) == rules.is_part_of(self, scenario) }
+  claim result is [:whole_trip, ..]
 
   var all: List<Scenario> = [:whole_trip]
   for leg in 0..@plan.route.size {
@@ -105,6 +106,8 @@ fn Trip.whole_trip(self) -> Finding {
 }
 
 fn Trip.minutes_late(self) -> Size {
+  claim figures.are_minutes_late(self, result)
+
   back_by = @plan.back_by else return 0
   due_back = @schedule.last_stage().window.until
   if due_back <= back_by { 0 } else { (due_back - back_by).micros().ceil_div(1m.micros()) }
