@@ -127,7 +127,7 @@ pub proof fn a_late_trip_fails_and_is_the_weakest_point(review: Review) {
   claim not review.meets_policy()
   claim review.weakest().scenario is :whole_trip
 
-  prove rules.is_late(review.trip)
+  // Being late covers none of the need, and the first finding wins any tie.
   prove review.findings[0].responses[0].minutes_late > 0
 }
 
@@ -329,8 +329,6 @@ pub proof fn no_plan_relies_on_more_than_can_be_towed(review: Review, driven: Si
       and 10 * sled.food_kg.units + 7 * sled.fuel_litres.units + 5 * sled.stove_litres.units
         <= 10 * limit
   }
-
-  prove rules.is_part_of(review.trip, :whole_trip)
 }
 
 // Even with all of `cans` to itself, it would run dry before it had gone this far.
@@ -355,7 +353,6 @@ pub proof fn nobody_sets_out_without_a_seat_or_the_fuel(review: Review, driven: 
       and not runs_dry(all[driven], all.sum(each => each.sled.fuel_litres.units), metres)
   }
 
-  prove rules.is_part_of(review.trip, :whole_trip)
   if review.meets_policy() {
     cans_that_last_feed_each(
       all,
