@@ -3,6 +3,7 @@
 import json
 import os
 import subprocess
+from datetime import date
 
 LEGS, SNOWMOBILES, PEOPLE, LIMIT = 300, 50, 200, 10_000
 NOW = "2027-05-14T08:00:00Z"
@@ -38,10 +39,11 @@ leg = dict.fromkeys(["km", "drive_minutes", "stop_minutes"], LIMIT)
 waypoints = [f"W{n}" for n in range(1, LEGS)] + ["Camp"]
 
 
-def review(departure):
+def review(departure, back_by=None):
     plan = {
         "camp": "Camp",
         "departure": departure,
+        "back_by": back_by,
         "people": [{"name": f"P{n}", "training": [{"skill": "snowmobile"}]} for n in range(PEOPLE)],
         "snowmobiles": [{"name": f"S{n}", "sled": sled, **capacities} for n in range(SNOWMOBILES)],
         "route": [{"to": to, "forecast": forecast, **leg} for to in waypoints],
@@ -66,3 +68,8 @@ assert f"  fuel: {SNOWMOBILES * (100 * (LEGS + 1) * LIMIT - 2 * LIMIT)} L more" 
 # This trip would end after the last date that can be written.
 lines = review("9999-12-31T23:00:00Z")
 assert lines[0] == f"FAIL: the plan breaks camp policy in {total} of {total} scenarios."
+
+# It's as late as a plan can be.
+lines = review("9999-12-31T00:00:00Z", back_by="0001-01-01T00:00:00Z")
+minutes = (date.max - date.min).days * 1440 + (2 * LEGS - 1) * LIMIT
+assert lines[5].endswith(f"; due back {minutes} minutes late")
