@@ -178,41 +178,62 @@ For any finding, such as `review.weakest()` or a window's `a_minute_later`,
 ## What's proved
 
 These hold for every review that finishes. [src/rules.stet](src/rules.stet) says what passing means,
-and [src/proved.stet](src/proved.stet) states the harms apart from it.
+and [src/proved.stet](src/proved.stet) says, separately, what must never happen to a party.
 
-- A plan meets policy exactly when every scenario in the table passes, and none is skipped.
-- A plan doesn't pass if any leg lacks a current forecast, and nor does a return over such a leg.
-- No trip or return passes if it's on a leg at a moment that no forecast covers, or when a ruling one
-  isn't current or is beyond the limits. The weather closes a leg for no other reason.
-- The order of a leg's forecasts never decides whether it's open.
-- A minute that's tried is in a window exactly when the plan, changed only to leave then, passes its
-  review. Every whole minute of the search is tried, and no window goes beyond them
-  ([src/departures.stet](src/departures.stet)).
-- No plan passes, and no departure is offered, that has the party due back after its `back_by`.
-- A late ordinary trip is always the weakest point, and its minutes are right, rounded up. `back_by`
-  decides no other scenario, and never fails a trip that's back in time.
-- The forecasts are said to allow a departure exactly when one of those minutes has every leg open.
+Passing:
+
+- A plan meets policy exactly when every scenario in the table at the top passes, and none is skipped.
 - No trip or return passes without a seat for each person on the snowmobiles that are left, and the
   fuel for each of those to reach camp with its reserve.
 - No plan passes with a sled that's too heavy to tow, by its given weight or by its food and fuel.
 - Nothing on a lost sled counts toward fuel, shelter or reserve days.
 - Reserve days are the whole days that both the food and the stove fuel would last.
-- A person counts as trained exactly when they have a course that lasts until they're due back.
+- A person counts as trained exactly when their course is valid through the UTC date on which the
+  party is due back. That date is also used for a return that would get home later.
+- No plan passes, and no departure is offered, that has the party due back after its `back_by`.
+  `back_by` never fails a trip that's back in time, and isn't applied after a loss or in a storm.
+
+Weather:
+
+- A plan doesn't pass if any leg lacks a current forecast, and nor does a return over such a leg.
+  Current means issued by the time of the review, and not too old at departure.
+- The weather closes a leg exactly when some of the party's time on it has no forecast, or the last
+  one issued for that time isn't current or is beyond the limits. No trip or return passes over a
+  closed leg. For turning back, that time runs from first setting out on the leg until back across it.
+- The order of a leg's forecasts never decides whether it's open.
+
+When to leave ([src/departures.stet](src/departures.stet)):
+
+- Each whole minute of the search is offered exactly when the plan, changed only to leave then, passes
+  its review. No time outside the search is offered.
+- The forecasts are said to allow a departure exactly when leaving at one of those minutes has every
+  leg of the ordinary trip open.
+
+The figures and the weakest point:
+
 - Each figure for what the party has and needs is right ([src/figures.stet](src/figures.stet)), except
-  for how much fuel it has beyond its need, and a sled's exact weight.
-- The weakest point is the scenario whose best way out covers the smallest share of a need, going by
-  those figures, and the first of any that tie. A way that's closed or late covers none. The weakest
-  point fails exactly when the plan does.
-- The list of what's missing gives the most that any scenario's nearest way out lacks of each thing.
-- It never asks for seats to get through a breakdown. It asks for them exactly when the ordinary trip
-  is short of them, and for just as many as that lacks.
-- If all of that is added to the plan's own snowmobiles and people, no sled is overloaded by it, and
-  nothing else changes, every scenario passes but for legs that their forecasts close, and an ordinary
-  trip whose only fault is that it's late ([src/mended.stet](src/mended.stet)).
-- A plan that's said to need a second snowmobile or more people doesn't pass.
+  for how much fuel it has beyond its need, and a sled's exact weight, which are only tested.
+- The weakest point is the scenario whose best way out covers the smallest share of a need, and the
+  first of any that tie. Fuel, food and stove fuel always count. Seats, berths and the rest count only
+  when they're short. A way that's closed or late covers none.
+- The weakest point fails exactly when the plan does.
+- A late ordinary trip is always the weakest point, and its minutes are right, rounded up.
+
+What's missing:
+
+- The list takes each scenario's way out that's nearest to working, and gives the most that any of
+  those lacks of each thing. It does so separately for each snowmobile that could be lost.
+- If all of the list is added to the plan's own snowmobiles and people, no sled is overloaded by it,
+  and nothing else changes, only a closed leg or being late can still fail the plan
+  ([src/mended.stet](src/mended.stet)).
+- The list never asks for seats to get through a breakdown. It asks for them exactly when the ordinary
+  trip is short of them, and for just as many as that lacks.
+- A plan that's said to need a second snowmobile or more people doesn't pass. That it's said of every
+  plan which needs them is only tested.
 
 The proofs start from a policy and a plan that have been read, and stop at the library's `Review` and
-`Departures`. They take the standard library's calendar as given.
+`Departures`. They take each entry in `people` to be a different person, and the standard library's
+calendar as given.
 
 ## What's only tested
 
@@ -228,6 +249,8 @@ The proofs start from a policy and a plan that have been read, and stop at the l
 - That a `back_by` which is met changes nothing in the report, and that one which is missed changes
   nothing under `Missing:` or in another scenario's lines.
 - That a party which can cope with a loss at the end of a leg can cope partway along it.
+- Which names count as the same, so that someone who's listed twice is refused. [REVIEWS.md](REVIEWS.md)
+  has cases that get through.
 - Reading the files, the report's words and printed figures, and the exit codes.
 - That the library gives the same words as the command, with or without `--all` and `--departures`.
 
