@@ -2,6 +2,7 @@
 import departure_review
 import server/scenarios { CommandResult, run_command, start_command, write_file }
 import ./generated { Case }
+import ./plan { Forecast }
 import ./samples { plan_json, policy_json }
 
 const that_morning = "--at 2027-05-14T08:00:00Z"
@@ -96,6 +97,43 @@ test "a forecast that doesn't end after it starts exits with 2, and is pointed o
     expect run_command("policy {file} {that_morning}") == CommandResult {
       exit_code: 2,
       stderr: "departure-review: {file}: \"{place}\": valid_until has to be after valid_from\n",
+    }
+  })
+}
+
+// The text of a plan whose leg 2 has an update of a gale, issued at 07:00 but dated from yesterday.
+fn with_misdated_gale(until: Str) -> Text {
+  gale = Forecast { ..samples.windy("14:00", "23:00", issued: "07:00"), wind_m_s: 25 }
+  json.encode(samples.radar_trip_with(samples.radar_trip().route[1].all_forecasts() + [gale]))
+    .replace("2027-05-14T14:00:00", "2027-05-13T14:00:00")
+    .replace("2027-05-14T23:00:00", "2027-05-14T{until}")
+}
+
+test "an update that had ended when it was issued exits with 2, and is pointed out" with scenarios {
+  with_tool(() => {
+    write_file("gale", with_misdated_gale(each("00:00:00", "07:00:00")))
+    expect run_command("policy gale {that_morning}") == CommandResult {
+      exit_code: 2,
+      stderr: "departure-review: gale: \"route[1].forecasts[1]\": valid_until has to be after issued\n",
+    }
+
+    write_file("gale", with_misdated_gale("07:00:01"))
+    expect run_command("policy gale {that_morning}").exit_code == 0
+  })
+}
+
+test "a forecast from the future only fails the plan, unless it ends by then" with scenarios {
+  var plan = samples.radar_trip()
+  plan.route[0].forecast = samples.calm("06:00", "24:00", issued: "09:00")
+  with_tool(() => {
+    write_file("soon", json.encode(plan))
+    run = run_command("policy soon {that_morning}")
+    expect run.exit_code == 1 and run.stdout.contains("leg 1: the forecast is dated in the future")
+
+    write_file("over", json.encode(plan).replace("2027-05-14T09:00", "2027-05-15T06:00"))
+    expect run_command("policy over {that_morning}") == CommandResult {
+      exit_code: 2,
+      stderr: "departure-review: over: \"route[0].forecast\": valid_until has to be after issued\n",
     }
   })
 }
