@@ -1,9 +1,23 @@
-import ./samples { at, plan_json, radar_trip }
+import sim
+import tasks
+import ./samples { at, calm, plan_json, radar_trip }
 
 // Returns why the sample plan is refused once `before` is replaced by `after`.
 fn refusal(before: Str, after: Str) -> Text {
   _ = Plan.from_json(plan_json.replace(before, after)) catch e { return "{e}" }
   "accepted"
+}
+
+// Whether a caller gets the plan that it builds, and isn't stopped on the way.
+fn can_build(build: concurrent fn() -> Plan) -> Bool {
+  sim.allow_panics(1)
+  _ = tasks.isolated(() => build()) catch _ { return false }
+  true
+}
+
+fn can_read(source: Str) -> Bool {
+  _ = Plan.from_json(source) catch _ { return false }
+  true
 }
 
 test "a plan is read exactly" {
@@ -74,4 +88,46 @@ test "a forecast has to end after it starts" {
   expect refusal(midnight, too_soon)
     == `"route[0].forecast": valid_until has to be after valid_from`
   expect refusal(midnight, "2027-05-14T06:00:00.000001Z") == "accepted"
+}
+
+// The sample plan with this forecast on a leg, either listed after the leg's own or in its place.
+fn with_forecast(forecast: Forecast, leg: Int, is_listed: Bool) -> Plan {
+  var plan = radar_trip()
+  own = plan.route[leg]
+  plan.route[leg] = if is_listed {
+    Leg { ..own, forecast: none, forecasts: own.all_forecasts() + [forecast] }
+  } else {
+    Leg { ..own, forecast }
+  }
+
+  plan
+}
+
+// There are few of these, so that they often tie.
+type Hour = Int where 0 <= it <= 3
+
+test "a forecast is taken just if it still had some time to come when it was issued" (
+  issued: Hour,
+  from: Hour,
+  until: Hour,
+  is_listed: Bool,
+) {
+  is_of_use = [0, 1, 2, 3].any(hour => issued <= hour and from <= hour < until)
+  leg = Sim.below(3)
+  midnight = at("00:00")
+  source = json.encode(with_forecast(calm("21:02", "21:03", issued: "21:01"), leg, is_listed))
+    .replace("T21:01", "T0{issued}:00")
+    .replace("T21:02", "T0{from}:00")
+    .replace("T21:03", "T0{until}:00")
+  expect can_read(source) == is_of_use
+  expect is_of_use == can_build(() => {
+    forecast = Forecast {
+      ..calm("06:00", "24:00"),
+      issued: midnight + issued * 1h,
+      valid_from: midnight + from * 1h,
+      valid_until: midnight + until * 1h,
+    }
+
+    with_forecast(forecast, leg, is_listed)
+  })
 }

@@ -103,6 +103,14 @@ pub proof fn nobody_travels_through_a_gap_or_a_warning(review: Review, leg: Size
   }
 }
 
+// A warning that's only for times before it was issued is misdated, and would go unheeded.
+pub proof fn no_forecast_is_only_for_the_past(plan: Plan, leg: Size, forecast: Forecast) {
+  require leg < plan.route.size, given_for(plan.route[leg]).has(forecast)
+  claim any moment: Moment { forecast.issued <= moment and is_for(forecast, moment) }
+
+  prove is_for(forecast, forecast.valid_until - 1us)
+}
+
 pub proof fn no_order_of_forecasts_opens_or_closes_a_leg(
   listed: [Forecast],
   reordered: [Forecast],
