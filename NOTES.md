@@ -35,6 +35,8 @@
 12. The order in which a leg's forecasts are listed changes nothing.
 13. No plan passes, and no departure is offered, that has the party due back after its `back_by`.
 14. A plan without `back_by` has no limit, and gets the same report as one that's back in time.
+15. No plan is reviewed, whether it's read or built by a caller, that has a forecast which ended by the
+    time it was issued.
 
 ## Other rules
 - After a breakdown, either shelter or a return is enough. A party that loses its only tent passes if
@@ -69,8 +71,8 @@
   the last reason on its line, and is never listed as missing.
 - A `back_by` that's before the departure, or has passed, isn't bad input. The plan is just late.
 - A search for departures keeps `back_by` fixed.
-- A forecast whose `valid_until` isn't after its `valid_from` is bad input, alone or in a list, and
-  the message says where it is.
+- A forecast whose `valid_until` isn't after both its `valid_from` and its `issued` is bad input, alone
+  or in a list. The message says where it is, and names the first of those two that it isn't after.
 - A forecast is current if it has been issued, and is no older than the policy allows at departure.
 - At each moment, of a leg's forecasts that cover it, the one issued last rules, even if it isn't
   current. Those that tie all rule. One that only touches the party's time on the leg doesn't rule.

@@ -75,8 +75,9 @@ leg 2 has three periods, with a gale from 14:00 to 16:00:
 ]
 ```
 
-A forecast whose `valid_until` isn't after its `valid_from` is bad input, alone or in a list. The
-message says where it is, counting from 0, so `route[1].forecasts[1]` is leg 2's second forecast.
+A forecast whose `valid_until` isn't after both its `valid_from` and its `issued` is bad input, alone
+or in a list. The message says where it is, counting from 0, so `route[1].forecasts[1]` is leg 2's
+second forecast.
 
 ## When to leave
 
@@ -261,5 +262,6 @@ forecasts each, which has to take under 10 seconds.
 
 ## What's checked at run time
 
-Ranges, distinct names, forecasts that end after they start and a route that ends at camp are checked
-as a plan is read or built. Overflow stops the program, with no verdict and exit code 101.
+Ranges, distinct names, forecasts that end after they start and after they're issued, and a route that
+ends at camp are checked as a plan is read or built. Overflow stops the program, with no verdict and
+exit code 101.

@@ -188,6 +188,7 @@ fn any_forecast(
 }
 
 // Cuts a forecast into periods, which may not quite meet, and adds earlier and later issues.
+// One that would already be over is issued just before it ends.
 fn any_periods(
   edit rng: Rng,
   limits: WeatherLimits,
@@ -200,17 +201,19 @@ fn any_periods(
     if rng.below(2) == 0 { continue }
     resumes = cut + pick(edit rng, [0, 0, 0, 1, -1]) * 1us
     if cut <= rest.valid_from or resumes >= rest.valid_until { continue }
-    periods.push(Forecast { ..rest, valid_until: cut })
+    periods.push(Forecast { ..rest, issued: min(rest.issued, cut - 1us), valid_until: cut })
     rest.valid_from = resumes
   }
 
   periods.push(rest)
   for _ in 0..rng.below(3) {
     from = rng.below(times.size - 1)
+    issued = whole.issued + pick(edit rng, [-1, 0, 1, 3600]) * 1s
+    valid_until = times[from + 1 + rng.below(times.size - 1 - from)]
     periods.push(Forecast {
-      issued: whole.issued + pick(edit rng, [-1, 0, 1, 3600]) * 1s,
+      issued: min(issued, valid_until - 1us),
       valid_from: times[from],
-      valid_until: times[from + 1 + rng.below(times.size - 1 - from)],
+      valid_until,
       wind_m_s: limits.max_wind_m_s + Thousandths.units(rng.below(2)),
       visibility_km: limits.min_visibility_km - pick_quantity(edit rng, [0, 1]),
       temperature_c: limits.min_temperature_c - Tenths.units(pick(edit rng, [0, 1])),

@@ -86,7 +86,9 @@ pub data Forecast {
   wind_m_s: Quantity,
   visibility_km: Quantity,
   temperature_c: Celsius,
-} where valid_from < valid_until, "valid_until has to be after valid_from"
+}
+  where valid_from < valid_until, "valid_until has to be after valid_from",
+    issued < valid_until, "valid_until has to be after issued"
 
 pub Plan is Json
 
