@@ -2,7 +2,7 @@
 import departure_review
 import server/scenarios { CommandResult, run_command, start_command, write_file }
 import ./generated { Case }
-import ./plan { Forecast }
+import ./plan { Forecast, Leg }
 import ./samples { plan_json, policy_json }
 
 const that_morning = "--at 2027-05-14T08:00:00Z"
@@ -135,6 +135,27 @@ test "a forecast from the future only fails the plan, unless it ends by then" wi
       exit_code: 2,
       stderr: "departure-review: over: \"route[0].forecast\": valid_until has to be after issued\n",
     }
+  })
+}
+
+// The text of the sample plan, with a stop on its last leg.
+fn with_last_stop(minutes: Int) -> List<u8> {
+  plan_json.replace(`"km": 45,`, "\"km\": 45, \"stop_minutes\": {minutes},")
+}
+
+test "a stop on the last leg exits with 2, unless it's of 0 minutes" with scenarios {
+  var round_trip = samples.back_by("18:00")
+  round_trip.route = [Leg { ..round_trip.route[2], km: 100, drive_minutes: 315 }]
+  advice = "the last leg's stop_minutes has to be 0, so give the work its own waypoint"
+  with_tool(() => {
+    write_file("loop", json.encode(round_trip).replace(`"stop_minutes":0`, `"stop_minutes":600`))
+    write_file("brief", with_last_stop(1))
+    file = each("loop", "brief")
+    expect run_command("policy {file} {that_morning}")
+      == CommandResult { exit_code: 2, stderr: "departure-review: {file}: {advice}\n" }
+
+    write_file("zero", with_last_stop(0))
+    expect run_command("policy zero {that_morning}") == run_command("policy plan {that_morning}")
   })
 }
 

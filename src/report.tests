@@ -290,6 +290,15 @@ test "a stop after the trip is over changes nothing in its review" (seed: u64, m
   expect render(rested.review(), lists_all: true) == render(case.review(), lists_all: true)
 }
 
+test "a stop at camp puts off the next leg" {
+  var plan = radar_trip()
+  plan.route[0].to = "Camp"
+  expect report_on(plan).lines()[..2] == [
+    "PASS: the plan meets camp policy in all 13 scenarios.",
+    "Leaves 2027-05-14 10:00 UTC, due back 2027-05-14 18:00 UTC.",
+  ]
+}
+
 test "what's least to spare is on the best way out, and not on one that fails" {
   var plan = radar_trip()
   plan.snowmobiles[1].seats = 3
