@@ -131,3 +131,12 @@ test "a forecast is taken just if it still had some time to come when it was iss
     with_forecast(forecast, leg, is_listed)
   })
 }
+
+test "a caller can add a stop to any leg but the last" {
+  leg = each(0, 1, 2)
+  expect (leg != 2) == can_build(() => {
+    var plan = radar_trip()
+    plan.route[leg].stop_minutes = 1
+    plan
+  })
+}

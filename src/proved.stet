@@ -123,10 +123,14 @@ pub proof fn no_order_of_forecasts_opens_or_closes_a_leg(
     == weather.hazards(reordered, limits, schedule, window).is_empty()
 }
 
-// A party that leaves then, and makes every drive and every stop but the last, misses `back_by`.
+pub proof fn no_drive_or_stop_is_left_out_of_the_trip(trip: Trip) {
+  spec minutes = trip.plan.route.sum(leg => leg.drive_minutes + leg.stop_minutes)
+  claim trip.schedule.last_stage().window.until == trip.schedule.departure + minutes * 1m
+}
+
+// A party that leaves then, and makes every drive and every stop, misses `back_by`.
 pub spec fn is_out_too_long(plan: Plan, leaves: Moment) -> Bool {
   minutes = plan.route.sum(leg => leg.drive_minutes + leg.stop_minutes)
-    - plan.route[plan.route.size - 1].stop_minutes
   plan.back_by is some(back_by) and back_by < leaves + minutes * 1m
 }
 
