@@ -36,7 +36,7 @@
 13. No plan passes, and no departure is offered, that has the party due back after its `back_by`.
 14. A plan without `back_by` has no limit, and gets the same report as one that's back in time.
 15. No plan is reviewed, whether it's read or built by a caller, that has a forecast which ended by the
-    time it was issued.
+    time it was issued, or a stop on its last leg.
 
 ## Other rules
 - After a breakdown, either shelter or a return is enough. A party that loses its only tent passes if
@@ -46,7 +46,8 @@
 - A loss or a storm is tested as the stop at a leg's waypoint ends, which is the leg's worst moment.
   A leg into camp is tested too, as if it happened just short of camp.
 - A leg into camp ends on arrival, and a stop there only puts off the next leg. The party is due back
-  when the last leg arrives.
+  when the last leg arrives. A stop of more than 0 on that leg is bad input, and the message says to
+  give the work its own waypoint.
 - A return ends as soon as it reaches a waypoint with exactly the camp's name.
 - Nobody restocks at camp: a party has only what it first left with. To restock, review each outing
   as its own plan.

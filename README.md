@@ -48,6 +48,9 @@ To write your own files, copy those in [examples/](examples), which use every fi
 [src/policy.stet](src/policy.stet) and [src/plan.stet](src/plan.stet) explain the fields, and show
 which can be left out.
 
+The last leg ends on reaching camp, so `stop_minutes` of more than 0 there is bad input. Give any work
+on the way its own waypoint.
+
 ## Forecasts period by period
 
 In place of `forecast`, a leg can give `forecasts`, a list of them in any order. At each moment, the
@@ -191,6 +194,7 @@ Passing:
 - Reserve days are the whole days that both the food and the stove fuel would last.
 - A person counts as trained exactly when their course is valid through the UTC date on which the
   party is due back. That date is also used for a return that would get home later.
+- Every drive and every stop in the plan counts toward when the party is due back.
 - No plan passes, and no departure is offered, that has the party due back after its `back_by`.
   `back_by` never fails a trip that's back in time, and isn't applied after a loss or in a storm.
 
@@ -263,5 +267,5 @@ forecasts each, which has to take under 10 seconds.
 ## What's checked at run time
 
 Ranges, distinct names, forecasts that end after they start and after they're issued, and a route that
-ends at camp are checked as a plan is read or built. Overflow stops the program, with no verdict and
-exit code 101.
+ends at camp with no stop are checked as a plan is read or built. Overflow stops the program, with no
+verdict and exit code 101.

@@ -26,7 +26,8 @@ pub fn Case.new(seed: u64) -> Case {
   var route = List<Leg>(), clock = max(departure, now)
   for n in reverse 0..1 + rng.below(4) {
     var leg = any_leg(edit rng, if n == 0 { "Camp" } else { "W{n}" })
-    until = clock + (leg.drive_minutes + if n == 0 { 0 } else { leg.stop_minutes }) * 1m
+    if n == 0 { leg.stop_minutes = 0 }
+    until = clock + (leg.drive_minutes + leg.stop_minutes) * 1m
     if rng.below(30) > 0 {
       oldest = max(departure, now) - policy.weather.max_forecast_age_hours * 1h
       leg.forecast = any_forecast(edit rng, policy.weather, oldest, now, clock, until)

@@ -464,7 +464,8 @@ test "what's planned after the party reaches camp changes no earlier scenario" (
 
   for n, leg in case.plan.route {
     if leg.to != case.plan.camp { continue }
-    shortened = Case { ..case, plan: Plan { ..case.plan, route: case.plan.route[..n + 1] } }
+    route = case.plan.route[..n] + [Leg { ..leg, stop_minutes: 0 }]
+    shortened = Case { ..case, plan: Plan { ..case.plan, route } }
     for finding in shortened.review().findings[1..] { expect case.review().findings.has(finding) }
   }
 }

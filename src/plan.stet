@@ -12,7 +12,10 @@ pub data Plan {
   people: People,
   snowmobiles: Snowmobiles,
   route: Route,
-} where route.last() is some(leg) and leg.to == camp, "the route's last leg has to end at the camp"
+}
+  where route.last() is some(leg) and leg.to == camp, "the route's last leg has to end at the camp",
+    route.last()?.stop_minutes == 0,
+    "the last leg's stop_minutes has to be 0, so give the work its own waypoint"
 
 // Someone who was listed twice would count as two trained people.
 pub type People = List<Person>
@@ -68,7 +71,7 @@ pub data Leg {
   to: Name,
   km: PositiveQuantity,
   drive_minutes: PositiveCount,
-  stop_minutes: Count = 0,  // A stop at camp only puts off the next leg, if there is one.
+  stop_minutes: Count = 0,  // A stop at camp only puts off the next leg. The last leg has none.
   skills: SkillCounts = Map(),
   forecast: Forecast? = none,
   forecasts: List<Forecast>? = none,  // Periods and their updates, in any order.

@@ -3,7 +3,6 @@ import ./plan { Forecast, Leg, Sled }
 import ./samples {
   afternoon_gale, at, back_by, calm, camp_policy, radar_trip, radar_trip_with, windy,
 }
-import ./units { Count }
 
 fn report_on(plan: Plan) -> Text { render(Review(camp_policy(), plan, at("08:00"))) }
 
@@ -177,7 +176,7 @@ test "shelter is asked for even with a lone snowmobile" {
 
 test "every kind of shortage is given in its own words and unit" {
   var plan = radar_trip()
-  plan.route = [Leg { ..plan.route[0], to: "Camp", drive_minutes: 120 }]
+  plan.route = [Leg { ..plan.route[0], to: "Camp", drive_minutes: 120, stop_minutes: 0 }]
   plan.people[1].training.retain(course => course.skill != "snowmobile")
   for edit snowmobile in plan.snowmobiles {
     snowmobile.seats = 1
@@ -271,23 +270,6 @@ test "a trip that's due back after midnight has both dates" {
   var plan = radar_trip()
   plan.departure = at("23:59")
   expect report_on(plan).lines()[1] == "Leaves 2027-05-14 23:59 UTC, due back 2027-05-15 07:59 UTC."
-}
-
-test "the party is due back when it reaches camp, and not after a stop there" {
-  var plan = radar_trip()
-  plan.route[2].stop_minutes = 600
-  expect report_on(plan).lines()[..2] == [
-    "PASS: the plan meets camp policy in all 13 scenarios.",
-    "Leaves 2027-05-14 10:00 UTC, due back 2027-05-14 18:00 UTC.",
-  ]
-}
-
-test "a stop after the trip is over changes nothing in its review" (seed: u64, minutes: Count) {
-  case = Case(seed)
-  var rested = copy case
-  rested.plan.route[case.plan.route.size - 1].stop_minutes = minutes
-  expect rested.review().findings == case.review().findings
-  expect render(rested.review(), lists_all: true) == render(case.review(), lists_all: true)
 }
 
 test "a stop at camp puts off the next leg" {

@@ -48,6 +48,7 @@ def review(departure, back_by=None):
         "snowmobiles": [{"name": f"S{n}", "sled": sled, **capacities} for n in range(SNOWMOBILES)],
         "route": [{"to": to, "forecast": forecast, **leg} for to in waypoints],
     }
+    plan["route"][-1]["stop_minutes"] = 0
     for name, contents in [("policy.json", policy), ("plan.json", plan)]:
         with open(name, "w") as file:
             json.dump(contents, file)
