@@ -159,6 +159,46 @@ test "a stop on the last leg exits with 2, unless it's of 0 minutes" with scenar
   })
 }
 
+// The text of the sample plan, with other names for its two drivers.
+fn with_drivers(first: Str, second: Str) -> List<u8> {
+  plan_json.replace("Aviaja", first).replace("Bjarke", second)
+}
+
+test "two people with matching names exit with 2" with scenarios {
+  (first, second) = each(
+    ("J. P. Olsen", "J.P. Olsen"),
+    ("Yılmaz", "YILMAZ"),
+    ("O'Neil", "O’Neil"),
+    ("Chen Li", "ChenLi"),
+    ("İpek", "ipek"),
+    ("Anne-Marie", "Anne Marie"),
+    ("Aviaja", `Aviaja\u007f`),
+  )
+  reason = `"people": needs at least one person, and a different name for each`
+  with_tool(() => {
+    write_file("twice", with_drivers(first, second))
+    expect run_command("policy twice {that_morning}")
+      == CommandResult { exit_code: 2, stderr: "departure-review: twice: {reason}\n" }
+  })
+}
+
+test "two snowmobiles with matching names exit with 2" with scenarios {
+  reason = `"snowmobiles": needs at least one snowmobile, and a different name for each`
+  with_tool(() => {
+    write_file("twice", plan_json.replace("Red", "Red 1").replace("Blue", "Red1"))
+    expect run_command("policy twice {that_morning}")
+      == CommandResult { exit_code: 2, stderr: "departure-review: twice: {reason}\n" }
+  })
+}
+
+test "an accent or a number makes a different name" with scenarios {
+  (first, second) = each(("René", "Rene"), ("Søren", "Soren"), ("Olsen 1", "Olsen 2"))
+  with_tool(() => {
+    write_file("alike", with_drivers(first, second))
+    expect run_command("policy alike {that_morning}").exit_code == 0
+  })
+}
+
 test "--departures searches from the time of the review" with scenarios {
   with_tool(() => {
     run = run_command("policy plan --at 2027-05-14T08:00:30Z --departures 2")
