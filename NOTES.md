@@ -36,7 +36,7 @@
 13. No plan passes, and no departure is offered, that has the party due back after its `back_by`.
 14. A plan without `back_by` has no limit, and gets the same report as one that's back in time.
 15. No plan is reviewed, whether it's read or built by a caller, that has a forecast which ended by the
-    time it was issued, or a stop on its last leg.
+    time it was issued, a stop on its last leg, or matching names.
 
 ## Other rules
 - After a breakdown, either shelter or a return is enough. A party that loses its only tent passes if
@@ -105,7 +105,10 @@
 - A sled weighs its `loaded_kg`, or what its food and fuel weigh if that's more, at 0.7 kg for a litre
   of fuel and 0.5 kg for one of stove fuel. Those are the lightest that they can be. The manager
   answers for `loaded_kg` beyond food and fuel.
-- Two people, or two snowmobiles, are refused if their names differ only in case, in spacing or in
-  characters that aren't shown.
+- Two people, or two snowmobiles, are refused if their names match once case, all spaces, punctuation
+  and characters that aren't shown are ignored. Control characters aren't shown, and I, i, İ and ı are
+  one letter. Any other spelling, even an accent, makes a different name.
+- Punctuation is what Unicode calls that, and also `` ` ``, `´` and `ʼ`, which get typed as apostrophes.
+  Other symbols, such as `+`, are part of a name's spelling.
 - No number is over 10,000. Quantities have up to three decimal places, and temperatures and
   consumption have one. Unknown and repeated fields are refused.

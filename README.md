@@ -18,8 +18,10 @@ Sheltering takes a berth each, a stove, food and stove fuel. [NOTES.md](NOTES.md
 - Pouring more into a tank than it needs puts fuel at risk that the review counts on, since it's lost
   with that snowmobile.
 - Tents, stoves and the sled itself aren't weighed. It's up to you to include them in `loaded_kg`.
-- Names spelled with look-alike letters from another alphabet count as different people, so someone
-  who's listed twice that way is counted twice.
+- Two people, or two snowmobiles, are refused if their names match but for case, spaces, punctuation
+  and characters that aren't shown, with I, i, İ and ı as one letter. Any other spelling makes a
+  different name, even an accent or a look-alike letter from another alphabet. So someone who's listed
+  as both `René` and `Rene` is counted twice.
 
 ## Run it
 
@@ -254,8 +256,7 @@ calendar as given.
 - That a `back_by` which is met changes nothing in the report, and that one which is missed changes
   nothing under `Missing:` or in another scenario's lines.
 - That a party which can cope with a loss at the end of a leg can cope partway along it.
-- Which names count as the same, so that someone who's listed twice is refused. [REVIEWS.md](REVIEWS.md)
-  has cases that get through.
+- Which names count as the same, so that someone who's listed twice is refused.
 - Reading the files, the report's words and printed figures, and the exit codes.
 - That the library gives the same words as the command, with or without `--all` and `--departures`.
 
