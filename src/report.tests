@@ -430,6 +430,48 @@ test "a plan that's only late has nothing missing" {
     """
 }
 
+// Returns the sections between the weakest point and the failed scenarios.
+fn advice_in(text: Str) -> Text {
+  (_, some(weakest)) = text.cut_text("\nWeakest point:\n") else panic("there's no weakest point")
+  (_, some(rest)) = weakest.cut_text("\n\nFailed scenarios:").0.cut_text("\n\n") else return ""
+  rest
+}
+
+test "a late plan's list says that it won't be enough" {
+  var plan = back_by("17:30")
+  for edit snowmobile in plan.snowmobiles { snowmobile.sled.food_kg = 5 }
+  expect report_on(plan).starts_with("FAIL: the plan breaks camp policy in 3 of 13 scenarios.")
+  expect advice_in(report_on(plan)) == """
+    Missing:
+      food: 0.6 kg more, not on Red or its sled
+      That adds weight. Review the plan again with each sled's new loaded_kg.
+
+    That won't be enough. Review the plan again once it has:
+      the party due back by 2027-05-14 17:30 UTC
+    """
+
+  for edit snowmobile in plan.snowmobiles { snowmobile.sled.food_kg = 5.6 }
+  expect report_on(plan).starts_with("FAIL: the plan breaks camp policy in 1 of 13 scenarios.")
+  expect advice_in(report_on(plan)) == """
+    Review the plan again once it has:
+      the party due back by 2027-05-14 17:30 UTC
+    """
+
+  plan.departure = at("09:30")
+  expect report_on(plan).starts_with("PASS: ") and advice_in(report_on(plan)) == ""
+}
+
+test "being back in time is the last thing that a plan is said to need" {
+  var plan = Plan { ..radar_trip(), back_by: time.parse("2027-05-14T15:30:45-02:00") }
+  plan.snowmobiles.truncate(1)
+  expect report_on(plan).starts_with("FAIL: the plan breaks camp policy in 7 of 10 scenarios.")
+  expect advice_in(report_on(plan)).ends_with("""
+    That won't be enough. Review the plan again once it has:
+      a second snowmobile, which will need a driver and fuel
+      the party due back by 2027-05-14 17:30 UTC
+    """)
+}
+
 test "the minutes late are rounded up, even from a back_by that's before the departure" {
   (late, words) = each(
     (1us, "1 minute"),

@@ -92,3 +92,16 @@ test "another project can get the minutes by which the party would be late" {
   text = departure_review.render_with_departures(found)
   expect readme.contains("```text\n{text.cut_text("\nWeakest point:").0}```")
 }
+
+test "another project is told that a late plan's list won't be enough" {
+  var plan = Plan { ..Plan.from_json(plan_json), back_by: time.parse("2027-05-14T17:30:00Z") }
+  for edit snowmobile in plan.snowmobiles { snowmobile.sled.food_kg = 5 }
+  review = review_of(plan)
+  expect review.party_gaps().size == 1
+
+  for edit snowmobile in plan.snowmobiles { snowmobile.sled.food_kg = 5.6 }
+  expect review_of(plan).party_gaps() == review.party_gaps()
+
+  plan.departure -= 30m
+  expect review_of(plan).party_gaps() == []
+}
