@@ -1,9 +1,7 @@
 # Notes
 
 ## Open questions about the spec
-- Should a late plan's report also say "That won't be enough"? Minutes get no line under `Missing:`, so
-  adding all that's listed leaves it late. It's taken not to: rule 7 keeps those words for a lone
-  snowmobile or too few people, and being late is shown just above the list, as the weakest point.
+None.
 
 ## Rules that must always hold
 1. Supplies on a lost sled never count toward the remaining reserves.
@@ -16,13 +14,12 @@
    each leg all pass. None is skipped.
 6. No trip or return passes unless every snowmobile on it has the fuel to reach camp.
 7. The weakest point of a plan that fails is a scenario that fails, and what's reported missing is
-   enough to put right all but the weather and being late, or else the report says that it won't be.
+   enough to put right all but the weather, or else the report says what more the plan needs.
    - Enough means that once it's added to the plan's own snowmobiles and people, every scenario passes
-     but for the legs that their forecasts close, and an ordinary trip whose only fault is that it's
-     late. Fuel goes in cans, training goes to people who lack it and lasts until they're due back,
-     and any sled that's made heavier can still be towed.
-   - The report says that it won't be enough exactly when the plan has a lone snowmobile, or fewer
-     people than it needs drivers or people with some one skill. No packing or training mends those.
+     but for the legs that their forecasts close. Fuel goes in cans, training goes to people who lack
+     it and lasts until they're due back, and any sled that's made heavier can still be towed.
+   - The report says that it needs more exactly when the plan has a lone snowmobile, has fewer people
+     than it needs drivers or people with some one skill, or is late. No packing or training mends those.
    - If anything on the list goes on a sled, the report asks for another review with the new weights.
 8. No amount that's reported missing is more than is needed: some scenario would still fail with any
    less of it, even given the other things that its nearest way out lacks.

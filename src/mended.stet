@@ -1,5 +1,5 @@
 // Proves rule 7 of NOTES.md: a plan that's given what its review reports missing passes, but for
-// the weather and being late.
+// the weather, or else the review says what more it needs.
 import ./amount { Amount, Resource }
 import ./figures
 import ./finding { Finding, Response }
@@ -16,7 +16,6 @@ spec fn is_same_journey(before: Trip, after: Trip) -> Bool {
   identical(after.policy, before.policy)
     and identical(after.plan.route, before.plan.route)
     and after.plan.camp == before.plan.camp
-    and after.plan.back_by == before.plan.back_by
     and after.schedule == before.schedule
     and after.plan.people.size == before.plan.people.size
     and are_alike(before.plan.snowmobiles, after.plan.snowmobiles)
@@ -68,7 +67,7 @@ spec fn has_more(
   }
 }
 
-pub proof fn adding_what_is_missing_leaves_only_weather_and_lateness(
+pub proof fn adding_what_is_missing_leaves_only_the_weather(
   review: Review,
   after: Trip,
   finding: Finding,
@@ -85,9 +84,15 @@ pub proof fn adding_what_is_missing_leaves_only_weather_and_lateness(
     has_more(review.trip, after, each.without, each.resource, each.missing)
   }
 
+  // `back_by` is left alone, unless the review says that the list won't be enough.
+  require if review.party_gaps().is_empty() {
+    after.plan.back_by == review.trip.plan.back_by
+  } else {
+    not rules.is_late(after)
+  }
+
   claim is_passed(after, finding.scenario)
     or (finding.scenario is :leg(leg) and not is_open(after, leg))
-    or (finding.scenario is :whole_trip and rules.can_set_out(after) and rules.is_late(review.trip))
 
   before = review.trip
   best = finding.best_response()

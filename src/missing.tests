@@ -5,7 +5,7 @@ import ./finding { Finding }
 import ./generated { Case }
 import ./plan { Training }
 import ./report
-import ./review { Shortfall }
+import ./review { Review, Shortfall }
 import ./units { Thousandths }
 
 // Returns the skill that someone has to learn to supply this resource, if any.
@@ -88,19 +88,27 @@ fn Case.with_what_is_missing(self) -> Case {
   supplied
 }
 
-test "adding what's missing leaves only weather and lateness, unless there's a gap" (seed: u64) {
+// Whether nothing is missing, and any scenario that fails is a leg that its forecasts close.
+fn fails_only_for_weather(review: Review) -> Bool {
+  review.shortfalls().is_empty()
+    and review.findings.all(
+      each => each.passes() or (each.scenario is :leg(_) and each.responses[0].obstacle is not none)
+    )
+}
+
+test "adding what's missing leaves only the weather, unless the party has a gap" (seed: u64) {
   case = Case(seed)
   before = case.review()
   after = case.with_what_is_missing().review()
   expect after.party_gaps() == before.party_gaps()
+  expect fails_only_for_weather(after) == before.party_gaps().is_empty()
   expect after.shortfalls().is_empty() == before.party_gaps().is_empty()
   if not before.party_gaps().is_empty() { return }
 
   for n, finding in after.findings {
     is_blocked =
       finding.scenario is :leg(_) and before.findings[n].responses[0].obstacle is not none
-    is_late = finding.scenario is :whole_trip and before.findings[n].responses[0].minutes_late > 0
-    expect finding.passes() == not (is_blocked or is_late)
+    expect finding.passes() == not is_blocked
   }
 }
 
@@ -116,7 +124,7 @@ test "a report asks for another review just when its list may not be enough" (se
   }
 
   expect report.render(case.review()).contains("Review the plan again")
-    == not supplied.review().shortfalls().is_empty()
+    == not fails_only_for_weather(supplied.review())
 }
 
 // Whether each way out that the list was made for now lacks only what a gap in the party explains.
