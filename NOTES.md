@@ -66,7 +66,8 @@ None.
 - A plan whose departure has passed is reviewed as leaving now.
 - Only the ordinary trip as a whole is held to `back_by`. A party in trouble comes home when it can.
 - Being due back exactly at `back_by` passes. Any later fails, by minutes that are rounded up. That's
-  the last reason on its line, and is never listed as missing.
+  the last reason on its line, and is never listed as missing. Being due back by `back_by` is the last
+  thing that the plan is said to need. Its seconds aren't printed, as with other times.
 - A `back_by` that's before the departure, or has passed, isn't bad input. The plan is just late.
 - A search for departures keeps `back_by` fixed.
 - A forecast whose `valid_until` isn't after both its `valid_from` and its `issued` is bad input, alone

@@ -42,7 +42,7 @@ Weakest point:
 
 If a plan fails, the report goes on to list what's missing, as in `food: 0.1 kg more, not on Red or
 its sled`, and each scenario that failed. It says so if the list won't be enough, because the party
-needs a second snowmobile or more people, and asks for another review if the list adds weight.
+needs a second snowmobile or more people or is late, and asks for another review if the list adds weight.
 `--all` lists the scenarios that passed too. Without `--at`, the review is as of now. The exit code is
 0 for a pass, 1 for a fail, 2 for input that can't be used and 3 if the report couldn't be written.
 
@@ -119,11 +119,17 @@ If it's left out or `null`, there's no limit.
 ```
 
 The ordinary trip fails if the party is due back after it, even by a second, and is then always the
-weakest point. The minutes are rounded up. They aren't listed as missing, so adding what's on that
-list still leaves the plan late. A return after a loss isn't held to `back_by`, since a party in
-trouble comes home when it can.
+weakest point. The minutes are rounded up. They aren't listed as missing, and the report says:
 
-`--departures` keeps `back_by` fixed while it moves the departure. With those two lines, the radar
+```text
+That won't be enough. Review the plan again once it has:
+  the party due back by 2027-05-14 20:00 UTC
+```
+
+The first sentence is left out if nothing is missing. A return after a loss isn't held to `back_by`,
+since a party in trouble comes home when it can.
+
+`--departures` keeps `back_by` fixed while it moves the departure. With those two fields, the radar
 trip's report begins:
 
 ```text
@@ -153,7 +159,9 @@ pub fn advise(policy_json: [u8], plan_json: [u8], now: Moment) {
 
 `scenario_title`, `shortfall_line` and `resource_name(shortfall.resource)` give the report's own words,
 with no indent or line ending, and with any control characters in names replaced.
-`review.party_gaps()` is empty unless the party needs a second snowmobile or more people.
+`review.party_gaps()` says why the list won't be enough. It's empty unless the party needs a second
+snowmobile or more people, or is late. `gap_line(review, gap)` gives the report's words for each, which
+for a late plan have the time that `gap.description` lacks.
 `review.findings` has every scenario's figures, and `departure_review.render(review)` gives the
 report. [departure_review.stet](departure_review.stet) lists the other types. The library
 reads no files and no clock.
@@ -231,8 +239,10 @@ What's missing:
 - The list takes each scenario's way out that's nearest to working, and gives the most that any of
   those lacks of each thing. It does so separately for each snowmobile that could be lost.
 - If all of the list is added to the plan's own snowmobiles and people, no sled is overloaded by it,
-  and nothing else changes, only a closed leg or being late can still fail the plan
-  ([src/mended.stet](src/mended.stet)).
+  and nothing else changes, only a closed leg can still fail the plan, unless the review says that the
+  list won't be enough ([src/mended.stet](src/mended.stet)). The same holds of a late plan once its
+  `back_by` is put off far enough.
+- Being late is given as a reason why the list won't be enough exactly when the plan is late.
 - The list never asks for seats to get through a breakdown. It asks for them exactly when the ordinary
   trip is short of them, and for just as many as that lacks.
 - A plan that's said to need a second snowmobile or more people doesn't pass. That it's said of every

@@ -81,7 +81,7 @@ pub fn render_with_departures(found: Departures, lists_all: Bool = false) -> Tex
   report.render_with_departures(found, lists_all)
 }
 
-// The next three give parts of that text, with no indent or line ending. As it does, they replace
+// The next four give parts of that text, with no indent or line ending. As it does, they replace
 // any control characters in names.
 
 // Such as "berths" or "people trained in first aid".
@@ -90,6 +90,11 @@ pub fn resource_name(resource: Resource) -> Text { report.printable(report.label
 // Such as "berths: 1 more, not on Red or its sled". The shortfall has to be one of this review's.
 pub fn shortfall_line(reviewed: Review, shortfall: Shortfall) -> Text {
   report.printable(report.shortfall_line(reviewed.trip.plan, shortfall))
+}
+
+// Such as "the party due back by 2027-05-14 17:30 UTC". The gap has to be one of this review's.
+pub fn gap_line(reviewed: Review, gap: PartyGap) -> Text {
+  report.gap_line(reviewed.trip.plan, gap)
 }
 
 // Such as "Storm on leg 3 (Radar to Camp)". The scenario has to be one of this review's, or of a

@@ -26,6 +26,13 @@ test "each shortfall has the report's line and name" (seed: u64, ending: Text) {
   }
 }
 
+test "each gap has the report's line" (seed: u64) {
+  review = Case(seed).review()
+  warning = if review.shortfalls().is_empty() { "" } else { "That won't be enough. " }
+  expect lines_under("{warning}Review the plan again once it has", review)
+    == review.party_gaps().map(gap => "  {gap_line(review, gap)}")
+}
+
 test "each scenario has the report's title" (seed: u64, ending: Text) {
   review = review_with_odd_names(seed, ending)
   headings = lines_under("All scenarios", review).filter(line => not line.starts_with("    "))

@@ -99,13 +99,20 @@ fn fails_only_for_weather(review: Review) -> Bool {
 test "adding what's missing leaves only the weather, unless the party has a gap" (seed: u64) {
   case = Case(seed)
   before = case.review()
-  after = case.with_what_is_missing().review()
+  var supplied = case.with_what_is_missing()
+  after = supplied.review()
   expect after.party_gaps() == before.party_gaps()
   expect fails_only_for_weather(after) == before.party_gaps().is_empty()
-  expect after.shortfalls().is_empty() == before.party_gaps().is_empty()
-  if not before.party_gaps().is_empty() { return }
 
-  for n, finding in after.findings {
+  is_large_enough = before.party_gaps().all(gap => gap is :late)
+  expect after.shortfalls().is_empty() == is_large_enough
+  if not is_large_enough { return }
+
+  if before.party_gaps().has(:late) {
+    supplied.plan.back_by = before.trip.schedule.last_stage().window.until
+  }
+
+  for n, finding in supplied.review().findings {
     is_blocked =
       finding.scenario is :leg(_) and before.findings[n].responses[0].obstacle is not none
     expect finding.passes() == not is_blocked

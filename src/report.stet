@@ -5,7 +5,7 @@ import ./amount { Amount, Resource }
 import ./departures { DepartureWindow, Departures }
 import ./finding { Finding, Obstacle, Response, Scenario }
 import ./plan { Plan }
-import ./review { Review, Shortfall }
+import ./review { PartyGap, Review, Shortfall }
 import ./units { Thousandths }
 
 // Gives the verdict, the weakest point, what's missing, and the scenarios that fail or all of them.
@@ -18,14 +18,12 @@ pub fn render_with_departures(found: Departures, lists_all: Bool = false) -> Tex
 
 fn compose(review: Review, when_to_leave: [Text], lists_all: Bool) -> Text {
   plan = review.trip.plan
+  shortfalls = review.shortfalls()
   lines = verdict(review)
     + section("Departures that pass", when_to_leave)
     + weakest_point(review)
-    + missing(review)
-    + section(
-      "That won't be enough. Review the plan again once it has",
-      review.party_gaps().map(gap => gap.description),
-    )
+    + missing(plan, shortfalls)
+    + gaps(review, follows_a_list: not shortfalls.is_empty())
     + section(
       if lists_all { "All scenarios" } else { "Failed scenarios" },
       review.findings
@@ -94,14 +92,21 @@ fn weakest_point(review: Review) -> List<Text> {
   section("Weakest point", lines)
 }
 
-fn missing(review: Review) -> List<Text> {
-  shortfalls = review.shortfalls()
-  var lines = shortfalls.map(each => shortfall_line(review.trip.plan, each))
+fn missing(plan: Plan, shortfalls: [Shortfall]) -> List<Text> {
+  var lines = shortfalls.map(each => shortfall_line(plan, each))
   if shortfalls.any(each => each.resource.goes_on_a_sled()) {
     lines.push("That adds weight. Review the plan again with each sled's new loaded_kg.")
   }
 
   section("Missing", lines)
+}
+
+fn gaps(review: Review, follows_a_list: Bool) -> List<Text> {
+  warning = if follows_a_list { "That won't be enough. " } else { "" }
+  section(
+    "{warning}Review the plan again once it has",
+    review.party_gaps().map(gap => gap_line(review.trip.plan, gap)),
+  )
 }
 
 fn section(title: Str, lines: [Text]) -> List<Text> {
@@ -112,6 +117,12 @@ pub fn shortfall_line(plan: Plan, shortfall: Shortfall) -> Text {
   what = "{label(shortfall.resource)}: {measure(shortfall.resource, shortfall.missing)} more"
   lost = shortfall.without else return what
   "{what}, not on {plan.snowmobiles[lost].name} or its sled"
+}
+
+pub fn gap_line(plan: Plan, gap: PartyGap) -> Text {
+  if gap is not :late { return gap.description }
+  back_by = plan.back_by else panic("only a plan with a back_by can be late")
+  "the party due back by {clock_time(back_by)}"
 }
 
 fn finding_lines(plan: Plan, finding: Finding) -> List<Text> {

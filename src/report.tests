@@ -423,6 +423,9 @@ test "a plan that's only late has nothing missing" {
       Ordinary trip: FAILS
         travel as planned: no; due back 30 minutes late
 
+    Review the plan again once it has:
+      the party due back by 2027-05-14 17:30 UTC
+
     Failed scenarios:
       Ordinary trip: FAILS
         travel as planned: no; due back 30 minutes late

@@ -5,7 +5,7 @@ import ./figures { has_right_figures }
 import ./finding { Finding, Scenario }
 import ./plan { Plan }
 import ./policy { Policy }
-import ./rules { is_part_of, is_passed, is_right }
+import ./rules { is_late, is_part_of, is_passed, is_right }
 import ./trip { Trip }
 
 pub type Review {
@@ -147,14 +147,17 @@ pub spec fn is_about(shortfall: Shortfall, finding: Finding, amount: Amount) -> 
     }
 }
 
-// What no packing or training can make up for. Whatever fills one has needs of its own, which a
-// review can't know until it's in the plan.
+// What no packing or training can make up for. Whatever fills one may change what the party needs,
+// which a review can't know until it's in the plan.
 pub table PartyGap | description: Str {
   lone_snowmobile  | "a second snowmobile, which will need a driver and fuel"
   too_few_people   | "more people to drive or to train, who will need seats, berths and supplies"
+  late             | "the party due back by the plan's back_by"
 }
 
 pub fn Review.party_gaps(self) -> List<PartyGap> {
+  claim result.has(:late) == is_late(@trip)
+
   plan = @trip.plan
   people = plan.people.size
   var gaps = List<PartyGap>()
@@ -165,5 +168,6 @@ pub fn Review.party_gaps(self) -> List<PartyGap> {
     gaps.push(:too_few_people)
   }
 
+  if @trip.minutes_late() > 0 { gaps.push(:late) }
   gaps
 }

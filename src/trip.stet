@@ -105,7 +105,7 @@ fn Trip.whole_trip(self) -> Finding {
   Finding { scenario: :whole_trip, responses: [travel] }
 }
 
-fn Trip.minutes_late(self) -> Size {
+pub fn Trip.minutes_late(self) -> Size {
   claim figures.are_minutes_late(self, result)
 
   back_by = @plan.back_by else return 0

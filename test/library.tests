@@ -1,6 +1,6 @@
 // Imports the library by its name, and so sees only what another project would.
 import departure_review { Departures, Plan, Policy, Review, Shortfall, Sled }
-import departure_review { resource_name, scenario_title, shortfall_line }
+import departure_review { gap_line, resource_name, scenario_title, shortfall_line }
 import time
 
 const policy_json: [u8] = embed "../examples/policy.json"
@@ -97,7 +97,9 @@ test "another project is told that a late plan's list won't be enough" {
   var plan = Plan { ..Plan.from_json(plan_json), back_by: time.parse("2027-05-14T17:30:00Z") }
   for edit snowmobile in plan.snowmobiles { snowmobile.sled.food_kg = 5 }
   review = review_of(plan)
-  expect review.party_gaps().size == 1
+  reason = "the party due back by 2027-05-14 17:30 UTC"
+  expect review.party_gaps() == [:late] and gap_line(review, :late) == reason
+  expect departure_review.render(review).contains("once it has:\n  {reason}\n")
 
   for edit snowmobile in plan.snowmobiles { snowmobile.sled.food_kg = 5.6 }
   expect review_of(plan).party_gaps() == review.party_gaps()
