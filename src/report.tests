@@ -147,6 +147,42 @@ test "a return that has its seats can still be the nearest way out" {
   expect lines_under_missing(text) == ["fuel: 5 L more, not on Red or its sled", weight_line]
 }
 
+test "missing fuel is asked for in cans" {
+  var plan = radar_trip()
+  plan.snowmobiles[0].tank_litres = 5
+  text = report_on(plan)
+  expect weakest_in(text)[1].ends_with("fuel (has 65 L, needs 66 L)")
+  expect lines_under_missing(text) == ["fuel: 1 L more in cans", weight_line]
+
+  plan.snowmobiles[1].sled.fuel_litres = 11
+  expect report_on(plan).starts_with("PASS: ")
+}
+
+test "the cans come before where they can't go, and filling a tank may take less" {
+  var plan = radar_trip()
+  edit red = plan.snowmobiles[0]
+  red.tank_litres = 10
+  red.sled = Sled { ..red.sled, fuel_litres: 40, food_kg: 14, stove_litres: 4 }
+  edit blue = plan.snowmobiles[1]
+  blue.seats = 3
+  blue.tank_litres = 29
+  blue.sled = Sled { loaded_kg: 0 }
+  text = report_on(plan)
+  expect text.starts_with("FAIL: the plan breaks camp policy in 2 of 13 scenarios.")
+  expect lines_under_missing(text)
+    == ["fuel: 21 L more in cans, not on Red or its sled", weight_line]
+
+  plan.snowmobiles[1].tank_litres = 30
+  expect report_on(plan).starts_with("PASS: ")
+}
+
+test "stove fuel isn't asked for in cans" {
+  var plan = radar_trip()
+  plan.snowmobiles[1].sled.stove_litres = 1.5
+  expect lines_under_missing(report_on(plan))
+    == ["stove fuel: 0.25 L more, not on Red or its sled", weight_line]
+}
+
 test "seats are asked for when the ordinary trip is short of them" {
   var plan = radar_trip()
   for edit snowmobile in plan.snowmobiles { snowmobile.seats = 1 }

@@ -49,6 +49,16 @@ test "another project can name a skill that's missing, and the ordinary trip" {
   expect scenario_title(review, review.weakest().scenario) == "Ordinary trip"
 }
 
+test "another project gets the line about cans, and the resource is still named fuel" {
+  var plan = Plan.from_json(plan_json)
+  plan.snowmobiles[0].tank_litres = 5
+  review = review_of(plan)
+
+  expect review.shortfalls()
+      .map(each => (resource_name(each.resource), shortfall_line(review, each)))
+    == [("fuel", "fuel: 1 L more in cans")]
+}
+
 test "another project can ask for all of the scenarios" {
   text = departure_review.render(review_of(Plan.from_json(plan_json)), lists_all: true)
   (_, some(listed)) = text.cut_text("\nAll scenarios:\n") else panic("the scenarios aren't listed")
