@@ -156,3 +156,37 @@ test "that holds of two people with four snowmobiles, who are nearest to shelter
   expect (case.plan.people.size, case.plan.snowmobiles.size) == (2, 4)
   expect case.is_mended_but_for_gaps()
 }
+
+// Returns the plan with the fuel added in each place that the report's line allows.
+fn Case.fuelled_as_told(self, shortfall: Shortfall) -> List<Case> {
+  line = report.shortfall_line(@plan, shortfall)
+  litres = Thousandths.units(shortfall.missing)
+  var choices = List<Case>()
+  for n, snowmobile in @plan.snowmobiles {
+    if line.contains("not on {snowmobile.name} ") { continue }
+    var in_cans = copy self, in_tank = copy self
+    in_cans.plan.snowmobiles[n].sled.fuel_litres += litres
+    in_tank.plan.snowmobiles[n].tank_litres += litres
+    choices.push(in_cans)
+    if not line.contains("in cans") { choices.push(in_tank) }
+  }
+
+  choices
+}
+
+test "the fuel that's asked for is enough, wherever its line lets it go" (seed: u64) {
+  case = Case(seed)
+  review = case.review()
+  for shortfall in review.shortfalls().filter(each => each.resource is :fuel) {
+    for fuelled in case.fuelled_as_told(shortfall) {
+      for n, finding in fuelled.review().findings {
+        if finding.scenario.lost_snowmobile() != shortfall.without { continue }
+        action = review.findings[n].best_response().action
+        expect finding.responses
+          .filter(response => response.action == action)
+          .flat_map(response => response.shortages())
+          .all(amount => amount.resource is not :fuel)
+      }
+    }
+  }
+}
