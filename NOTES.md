@@ -22,7 +22,8 @@ None.
      than it needs drivers or people with some one skill, or is late. No packing or training mends those.
    - If anything on the list goes on a sled, the report asks for another review with the new weights.
 8. No amount that's reported missing is more than is needed: some scenario would still fail with any
-   less of it, even given the other things that its nearest way out lacks.
+   less of it, even given the other things that its nearest way out lacks. Fuel is counted in cans,
+   and its line says so. Filling a tank may take less.
 9. A loss never puts seats on the list of what's missing, even with a lone snowmobile. The ordinary
    trip does, when it's short of them.
 10. The library and the command say the same thing in the same words: the report, with or without

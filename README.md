@@ -46,6 +46,9 @@ needs a second snowmobile or more people or is late, and asks for another review
 `--all` lists the scenarios that passed too. Without `--at`, the review is as of now. The exit code is
 0 for a pass, 1 for a fail, 2 for input that can't be used and 3 if the report couldn't be written.
 
+Missing fuel is counted in cans, which any snowmobile can use, as in `fuel: 1 L more in cans`. Filling
+a tank may take less, but only helps the snowmobile that it's on.
+
 To write your own files, copy those in [examples/](examples), which use every field but `back_by`.
 [src/policy.stet](src/policy.stet) and [src/plan.stet](src/plan.stet) explain the fields, and show
 which can be left out.

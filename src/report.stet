@@ -114,7 +114,8 @@ fn section(title: Str, lines: [Text]) -> List<Text> {
 }
 
 pub fn shortfall_line(plan: Plan, shortfall: Shortfall) -> Text {
-  what = "{label(shortfall.resource)}: {measure(shortfall.resource, shortfall.missing)} more"
+  var what = "{label(shortfall.resource)}: {measure(shortfall.resource, shortfall.missing)} more"
+  if shortfall.resource is :fuel { what.add(" in cans") }
   lost = shortfall.without else return what
   "{what}, not on {plan.snowmobiles[lost].name} or its sled"
 }

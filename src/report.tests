@@ -144,7 +144,8 @@ test "a return that has its seats can still be the nearest way out" {
   blue.sled = Sled { ..blue.sled, berths: 0, stoves: 0 }
   text = report_on(plan)
   expect text.starts_with("FAIL: the plan breaks camp policy in 2 of 13 scenarios.")
-  expect lines_under_missing(text) == ["fuel: 5 L more, not on Red or its sled", weight_line]
+  expect lines_under_missing(text)
+    == ["fuel: 5 L more in cans, not on Red or its sled", weight_line]
 }
 
 test "missing fuel is asked for in cans" {
@@ -231,7 +232,7 @@ test "every kind of shortage is given in its own words and unit" {
     Missing:
       seats: 1 more
       drivers: 1 more
-      fuel: 1.5 L more
+      fuel: 1.5 L more in cans
       berths: 3 more, not on Red or its sled
       stoves: 1 more, not on Red or its sled
       food: 5 kg more, not on Red or its sled

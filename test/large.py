@@ -64,7 +64,7 @@ total = 1 + LEGS + LEGS * SNOWMOBILES + LEGS
 # Only the weather is good enough. Each snowmobile burns 100 L a km, and carries 20,000 L.
 lines = review(NOW)
 assert lines[0] == f"FAIL: the plan breaks camp policy in {total - LEGS} of {total} scenarios."
-assert f"  fuel: {SNOWMOBILES * (100 * (LEGS + 1) * LIMIT - 2 * LIMIT)} L more" in lines
+assert f"  fuel: {SNOWMOBILES * (100 * (LEGS + 1) * LIMIT - 2 * LIMIT)} L more in cans" in lines
 
 # This trip would end after the last date that can be written.
 lines = review("9999-12-31T23:00:00Z")
