@@ -22,6 +22,9 @@ Sheltering takes a berth each, a stove, food and stove fuel. [NOTES.md](NOTES.md
   and characters that aren't shown, with I, i, İ and ı as one letter. Any other spelling makes a
   different name, even an accent or a look-alike letter from another alphabet. So someone who's listed
   as both `René` and `Rene` is counted twice.
+- Apart from [what's checked](#whats-checked-at-run-time), dates and figures are taken as typed. So an
+  update that's issued with yesterday's date is overruled, and a `back_by` that's dated tomorrow or a
+  lost minus sign goes unnoticed.
 
 ## Run it
 
@@ -42,9 +45,10 @@ Weakest point:
 
 If a plan fails, the report goes on to list what's missing, as in `food: 0.1 kg more, not on Red or
 its sled`, and each scenario that failed. It says so if the list won't be enough, because the party
-needs a second snowmobile or more people or is late, and asks for another review if the list adds weight.
-`--all` lists the scenarios that passed too. Without `--at`, the review is as of now. The exit code is
-0 for a pass, 1 for a fail, 2 for input that can't be used and 3 if the report couldn't be written.
+needs a second snowmobile or more people or is late, and asks for another review if the list adds
+weight. `--all` lists the scenarios that passed too. Without `--at`, the review is as of now. The exit
+code is 0 for a pass, 1 for a fail, 2 for input that can't be used and 3 if the report couldn't be
+written.
 
 Missing fuel is counted in cans, which any snowmobile can use, as in `fuel: 1 L more in cans`. Filling
 a tank may take less, but only helps the snowmobile that it's on.

@@ -1,5 +1,8 @@
 # Reviews
 
+Nothing below is still open. Both bugs are fixed, and the owner has decided the other findings.
+README.md and NOTES.md say what holds today.
+
 ## 2027-01-08, at 3551c91
 
 One bug was found. Each input below is a change to examples/radar-trip.json, reviewed with
