@@ -107,8 +107,6 @@ pub proof fn nobody_travels_through_a_gap_or_a_warning(review: Review, leg: Size
 pub proof fn no_forecast_is_only_for_the_past(plan: Plan, leg: Size, forecast: Forecast) {
   require leg < plan.route.size, given_for(plan.route[leg]).has(forecast)
   claim any moment: Moment { forecast.issued <= moment and is_for(forecast, moment) }
-
-  prove is_for(forecast, forecast.valid_until - 1us)
 }
 
 pub proof fn no_order_of_forecasts_opens_or_closes_a_leg(
@@ -454,28 +452,8 @@ pub proof fn no_reserve_day_outlasts_the_supplies(review: Review, finding: Findi
     left = if finding.scenario is :loss(_, lost) { rules.survivors(review.trip, lost) } else { all }
     people = review.trip.plan.people.size
     minutes_out = rules.minutes_through(review.trip.plan, leg)
-    minutes = minutes_out + days * 1440
 
     // Without this step, the search takes much longer.
     prove are_whole_days_left(days, left, people, rations, minutes_out)
-    more_lasts_too(
-      people,
-      minutes,
-      rations.food_kg_per_person_day.units,
-      left.sum(each => each.sled.food_kg.units),
-      all.sum(each => each.sled.food_kg.units),
-    )
-    more_lasts_too(
-      people,
-      minutes,
-      rations.stove_litres_per_person_day.units,
-      left.sum(each => each.sled.stove_litres.units),
-      all.sum(each => each.sled.stove_litres.units),
-    )
   }
-}
-
-proof fn more_lasts_too(people: Int, minutes: Int, ration: Int, enough: Int, more: Int) {
-  require people * ration * minutes <= enough * 1440, enough <= more
-  claim people * minutes * ration <= 1440 * more
 }
