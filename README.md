@@ -246,10 +246,10 @@ What's missing:
 - The list takes each scenario's way out that's nearest to working, and gives the most that any of
   those lacks of each thing. It does so separately for each snowmobile that could be lost.
 - If all of the list is added to the plan's own snowmobiles and people, no sled is overloaded by it,
-  and nothing else changes, only a closed leg can still fail the plan, unless the review says that the
-  list won't be enough ([src/mended.stet](src/mended.stet)). The same holds of a late plan once its
-  `back_by` is put off far enough.
-- Being late is given as a reason why the list won't be enough exactly when the plan is late.
+  and nothing else changes, only a closed leg can still fail a plan that isn't late
+  ([src/mended.stet](src/mended.stet)). The same holds of a late one once its `back_by` is put off far
+  enough.
+- The review gives being late as a reason why the list won't be enough exactly when the plan is late.
 - The list never asks for seats to get through a breakdown. It asks for them exactly when the ordinary
   trip is short of them, and for just as many as that lacks.
 - A plan that's said to need a second snowmobile or more people doesn't pass. That it's said of every
