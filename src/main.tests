@@ -79,6 +79,25 @@ test "input that can't be used exits with 2, and gives no verdict" with scenario
   })
 }
 
+// The text of the sample plan, with nothing in one of its three lists.
+fn with_empty(field: Str) -> List<u8> {
+  (_, some(rest)) = plan_json.cut_bytes("\"{field}\": [") else panic("the plan has no such list")
+  plan_json.replace(rest.cut_bytes("\n  ]").0, "")
+}
+
+test "a plan with no legs, no people or no snowmobiles exits with 2" with scenarios {
+  (field, reason) = each(
+    ("route", "needs at least one leg"),
+    ("people", "needs at least one person, and a different name for each"),
+    ("snowmobiles", "needs at least one snowmobile, and a different name for each"),
+  )
+  with_tool(() => {
+    write_file("empty", with_empty(field))
+    expect run_command("policy empty {that_morning}")
+      == CommandResult { exit_code: 2, stderr: "departure-review: empty: \"{field}\": {reason}\n" }
+  })
+}
+
 test "a leg with both forecast and forecasts exits with 2" with scenarios {
   with_tool(() => {
     write_file("both", plan_json.replace(`"km": 30,`, `"km": 30, "forecasts": [],`))
@@ -156,6 +175,15 @@ test "a stop on the last leg exits with 2, unless it's of 0 minutes" with scenar
 
     write_file("zero", with_last_stop(0))
     expect run_command("policy zero {that_morning}") == run_command("policy plan {that_morning}")
+  })
+}
+
+test "a route that doesn't end at camp is refused for that, and not for its stop" with scenarios {
+  reason = "the route's last leg has to end at the camp"
+  with_tool(() => {
+    write_file("astray", with_last_stop(10).replace(`"to": "Camp"`, `"to": "camp"`))
+    expect run_command("policy astray {that_morning}")
+      == CommandResult { exit_code: 2, stderr: "departure-review: astray: {reason}\n" }
   })
 }
 

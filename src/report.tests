@@ -559,3 +559,77 @@ test "back_by changes only the ordinary trip, and only if it's late" (
     expect lines_under_missing(render(limited)) == lines_under_missing(render(unlimited))
   }
 }
+
+test "a sled's fuel can be too heavy to tow, though its loaded_kg isn't" {
+  var plan = radar_trip()
+  plan.snowmobiles[0].sled.fuel_litres = 420
+  text = report_on(plan)
+  expect text.starts_with("FAIL: the plan breaks camp policy in 1 of 13 scenarios.")
+  expect text.ends_with("no; towing capacity of Red (has 300 kg, needs 302 kg)\n")
+  expect lines_under_missing(text) == ["towing capacity of Red: 2 kg more"]
+
+  plan.snowmobiles[0].sled.fuel_litres = 417
+  expect report_on(plan).starts_with("PASS: ")
+}
+
+test "the drivers' training is listed twice if the policy also asks for it as a skill" {
+  var policy = camp_policy(), plan = radar_trip()
+  policy.party_skills["snowmobile"] = 2
+  plan.people[1].training.retain(course => course.skill != "snowmobile")
+  text = render(Review(policy, plan, at("08:00")))
+  expect text.starts_with("FAIL: the plan breaks camp policy in 1 of 13 scenarios.")
+  expect lines_under_missing(text) == ["drivers: 1 more", "people trained in snowmobile: 1 more"]
+}
+
+test "a leg's skills fail the ordinary trip, but not a return that crosses it" {
+  var plan = radar_trip()
+  plan.people[2].training = []
+  text = render(Review(camp_policy(), plan, at("08:00")), lists_all: true)
+  expect text.starts_with("FAIL: the plan breaks camp policy in 1 of 13 scenarios.")
+  expect weakest_in(text)[0] == "  Ordinary trip on leg 2 (Weather mast to Radar): FAILS"
+  expect text.cut_text("Loss of Blue on leg 1").1?.lines()[2] == "    go on to camp: yes"
+}
+
+test "seconds aren't printed, though they can make a plan late" {
+  text = render(Review(camp_policy(), back_by("18:00"), at("10:00") + 20s))
+  expect text.lines()[..2] == [
+    "FAIL: the plan breaks camp policy in 1 of 13 scenarios.",
+    "Leaves 2027-05-14 10:00 UTC (later than planned), due back 2027-05-14 18:00 UTC.",
+  ]
+  expect text.ends_with("travel as planned: no; due back 1 minute late\n")
+}
+
+test "a report with every section has them in order" {
+  var plan = back_by("17:30")
+  plan.people.truncate(2)
+  plan.snowmobiles.truncate(1)
+  plan.route[1].skills["crevasse rescue"] = 3
+  found = Departures(Review(camp_policy(), plan, at("08:00")), 2)
+  expect render_with_departures(found, lists_all: true).starts_with("""
+    FAIL: the plan breaks camp policy in 5 of 10 scenarios.
+    Leaves 2027-05-14 10:00 UTC, due back 2027-05-14 18:00 UTC.
+
+    Departures that pass:
+      None, though the forecasts allow some.
+
+    Weakest point:
+      Ordinary trip: FAILS
+        travel as planned: no; due back 30 minutes late
+
+    Missing:
+      people trained in crevasse rescue: 2 more
+      berths: 2 more, not on Red or its sled
+      stoves: 1 more, not on Red or its sled
+      food: 3.734 kg more, not on Red or its sled
+      stove fuel: 1.167 L more, not on Red or its sled
+      That adds weight. Review the plan again with each sled's new loaded_kg.
+
+    That won't be enough. Review the plan again once it has:
+      a second snowmobile, which will need a driver and fuel
+      more people to drive or to train, who will need seats, berths and supplies
+      the party due back by 2027-05-14 17:30 UTC
+
+    All scenarios:
+
+    """)
+}

@@ -117,3 +117,12 @@ test "another project is told that a late plan's list won't be enough" {
   plan.departure -= 30m
   expect review_of(plan).party_gaps() == []
 }
+
+test "another project gets a late plan's gap with or without the time, and when to leave instead" {
+  plan = Plan { ..Plan.from_json(plan_json), back_by: time.parse("2027-05-14T17:30:00Z") }
+  review = review_of(plan)
+  expect review.party_gaps().map(gap => (Text(gap.description), gap_line(review, gap)))
+    == [("the party due back by the plan's back_by", "the party due back by 2027-05-14 17:30 UTC")]
+  expect Departures(review, 2).windows.map(each => (some(each.first), some(each.last)))
+    == [(time.parse("2027-05-14T08:00:00Z"), time.parse("2027-05-14T09:30:00Z"))]
+}
