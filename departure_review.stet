@@ -8,6 +8,7 @@ import ./src/amount
 import ./src/coverage
 import ./src/departures
 import ./src/finding
+import ./src/missing
 import ./src/plan
 import ./src/policy
 import ./src/report
@@ -47,7 +48,7 @@ pub type Name = units.Name
 
 // A review, and what it finds.
 pub type Review = review.Review
-pub type Shortfall = review.Shortfall
+pub type Shortfall = missing.Shortfall
 pub type PartyGap = review.PartyGap
 pub type Finding = finding.Finding
 pub type Scenario = finding.Scenario

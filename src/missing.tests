@@ -1,11 +1,9 @@
 // Adds what a review reports missing to generated plans, and reviews them again.
 import time
-import ./amount { Resource }
-import ./finding { Finding }
 import ./generated { Case }
 import ./plan { Training }
 import ./report
-import ./review { Review, Shortfall }
+import ./review { Review }
 import ./units { Thousandths }
 
 // Returns the skill that someone has to learn to supply this resource, if any.

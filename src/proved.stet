@@ -3,9 +3,10 @@
 import time
 import ./finding { Finding }
 import ./fuel { exact_top_up, left_in_cans }
+import ./missing { Shortfall }
 import ./plan { Forecast, Leg, Plan, Snowmobile }
 import ./policy { Reserves, WeatherLimits }
-import ./review { Review, Shortfall }
+import ./review { Review }
 import ./rules
 import ./schedule { Schedule, Window }
 import ./shelter { are_whole_days_left }

@@ -4,8 +4,9 @@ import time
 import ./amount { Amount, Resource }
 import ./departures { DepartureWindow, Departures }
 import ./finding { Finding, Obstacle, Response, Scenario }
+import ./missing { Shortfall }
 import ./plan { Plan }
-import ./review { PartyGap, Review, Shortfall }
+import ./review { PartyGap, Review }
 import ./units { Thousandths }
 
 // Gives the verdict, the weakest point, what's missing, and the scenarios that fail or all of them.
@@ -22,7 +23,7 @@ fn compose(review: Review, when_to_leave: [Text], lists_all: Bool) -> Text {
   lines = verdict(review)
     + section("Departures that pass", when_to_leave)
     + weakest_point(review)
-    + missing(plan, shortfalls)
+    + what_is_missing(plan, shortfalls)
     + gaps(review, follows_a_list: not shortfalls.is_empty())
     + section(
       if lists_all { "All scenarios" } else { "Failed scenarios" },
@@ -92,7 +93,7 @@ fn weakest_point(review: Review) -> List<Text> {
   section("Weakest point", lines)
 }
 
-fn missing(plan: Plan, shortfalls: [Shortfall]) -> List<Text> {
+fn what_is_missing(plan: Plan, shortfalls: [Shortfall]) -> List<Text> {
   var lines = shortfalls.map(each => shortfall_line(plan, each))
   if shortfalls.any(each => each.resource.goes_on_a_sled()) {
     lines.push("That adds weight. Review the plan again with each sled's new loaded_kg.")
