@@ -9,6 +9,7 @@ import ./src/coverage
 import ./src/departures
 import ./src/finding
 import ./src/missing
+import ./src/party_gap
 import ./src/plan
 import ./src/policy
 import ./src/report
@@ -49,7 +50,7 @@ pub type Name = units.Name
 // A review, and what it finds.
 pub type Review = review.Review
 pub type Shortfall = missing.Shortfall
-pub type PartyGap = review.PartyGap
+pub type PartyGap = party_gap.PartyGap
 pub type Finding = finding.Finding
 pub type Scenario = finding.Scenario
 pub type Response = finding.Response
@@ -95,7 +96,7 @@ pub fn shortfall_line(reviewed: Review, shortfall: Shortfall) -> Text {
 
 // Such as "the party due back by 2027-05-14 17:30 UTC". The gap has to be one of this review's.
 pub fn gap_line(reviewed: Review, gap: PartyGap) -> Text {
-  report.gap_line(reviewed.trip.plan, gap)
+  party_gap.gap_line(reviewed.trip.plan, gap)
 }
 
 // Such as "Storm on leg 3 (Radar to Camp)". The scenario has to be one of this review's, or of a

@@ -1,12 +1,13 @@
 // Puts a review into words for the camp's manager.
 import printf
-import time
 import ./amount { Amount, Resource }
+import ./clock_time { clock_time }
 import ./departures { DepartureWindow, Departures }
 import ./finding { Finding, Obstacle, Response, Scenario }
 import ./missing { Shortfall }
+import ./party_gap { gap_line }
 import ./plan { Plan }
-import ./review { PartyGap, Review }
+import ./review { Review }
 import ./units { Thousandths }
 
 // Gives the verdict, the weakest point, what's missing, and the scenarios that fail or all of them.
@@ -24,7 +25,7 @@ fn compose(review: Review, when_to_leave: [Text], lists_all: Bool) -> Text {
     + section("Departures that pass", when_to_leave)
     + weakest_point(review)
     + what_is_missing(plan, shortfalls)
-    + gaps(review, follows_a_list: not shortfalls.is_empty())
+    + party_gaps(review, follows_a_list: not shortfalls.is_empty())
     + section(
       if lists_all { "All scenarios" } else { "Failed scenarios" },
       review.findings
@@ -57,11 +58,6 @@ fn verdict(review: Review) -> List<Text> {
     },
     "Leaves {clock_time(schedule.departure)}{overdue}, due back {clock_time(due_back)}.",
   ]
-}
-
-fn clock_time(moment: Moment) -> Text {
-  clock = time.time_of_day(moment)
-  "{time.date(moment)} {clock.hour.zero_pad(2)}:{clock.minute.zero_pad(2)} UTC"
 }
 
 fn departure_lines(found: Departures) -> List<Text> {
@@ -102,7 +98,7 @@ fn what_is_missing(plan: Plan, shortfalls: [Shortfall]) -> List<Text> {
   section("Missing", lines)
 }
 
-fn gaps(review: Review, follows_a_list: Bool) -> List<Text> {
+fn party_gaps(review: Review, follows_a_list: Bool) -> List<Text> {
   warning = if follows_a_list { "That won't be enough. " } else { "" }
   section(
     "{warning}Review the plan again once it has",
@@ -119,12 +115,6 @@ pub fn shortfall_line(plan: Plan, shortfall: Shortfall) -> Text {
   if shortfall.resource is :fuel { what.add(" in cans") }
   lost = shortfall.without else return what
   "{what}, not on {plan.snowmobiles[lost].name} or its sled"
-}
-
-pub fn gap_line(plan: Plan, gap: PartyGap) -> Text {
-  if gap is not :late { return gap.description }
-  back_by = plan.back_by else panic("only a plan with a back_by can be late")
-  "the party due back by {clock_time(back_by)}"
 }
 
 fn finding_lines(plan: Plan, finding: Finding) -> List<Text> {

@@ -1,3 +1,4 @@
+import time
 import ./generated { Case }
 import ./plan { Forecast, Leg, Sled }
 import ./samples {

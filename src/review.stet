@@ -3,6 +3,7 @@ import ./coverage { find_least, is_smaller_share }
 import ./figures { has_right_figures }
 import ./finding { Finding, Scenario }
 import ./missing { Shortfall, is_about, shortfalls_in }
+import ./party_gap { PartyGap, party_gaps_in }
 import ./plan { Plan }
 import ./policy { Policy }
 import ./rules { is_late, is_part_of, is_passed, is_right }
@@ -85,27 +86,9 @@ pub fn Review.shortfalls(self) -> List<Shortfall> {
   shortfalls_in(@findings)
 }
 
-// What no packing or training can make up for. Whatever fills one may change what the party needs,
-// which a review can't know until it's in the plan.
-pub table PartyGap | description: Str {
-  lone_snowmobile  | "a second snowmobile, which will need a driver and fuel"
-  too_few_people   | "more people to drive or to train, who will need seats, berths and supplies"
-  late             | "the party due back by the plan's back_by"
-}
-
+// Returns each reason why adding the `shortfalls()` won't be enough, apart from the weather.
 pub fn Review.party_gaps(self) -> List<PartyGap> {
   claim result.has(:late) == is_late(@trip)
 
-  plan = @trip.plan
-  people = plan.people.size
-  var gaps = List<PartyGap>()
-  if plan.snowmobiles.size == 1 { gaps.push(:lone_snowmobile) }
-  if people < plan.snowmobiles.size
-      or @trip.policy.party_skills.any((_, need) => people < need)
-      or plan.route.any(leg => leg.skills.any((_, need) => people < need)) {
-    gaps.push(:too_few_people)
-  }
-
-  if @trip.minutes_late() > 0 { gaps.push(:late) }
-  gaps
+  party_gaps_in(@trip)
 }
