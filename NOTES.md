@@ -77,8 +77,8 @@ None.
 - At each moment, of a leg's forecasts that cover it, the one issued last rules, even if it isn't
   current. Those that tie all rule. One that only touches the party's time on the leg doesn't rule.
 - A leg is open if all of that time is covered, and every forecast that rules any of it is current and
-  within the limits. Periods may meet end to start, but any gap closes the leg, however short.
-- A closed leg names any gap and each hazard of its ruling forecasts, once. If none rules, it names
+  within the limits. Periods may meet end to start, but any hole closes the leg, however short.
+- A closed leg names any hole and each hazard of its ruling forecasts, once. If none rules, it names
   the hazards of them all. An empty list is no forecast.
 - A leg can't give both `forecast` and `forecasts`, even if the list is empty. One that's `null`
   counts as left out.

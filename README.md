@@ -63,7 +63,7 @@ on the way its own waypoint.
 ## Forecasts period by period
 
 In place of `forecast`, a leg can give `forecasts`, a list of them in any order. At each moment, the
-one issued last rules, for better or worse, so an update is just added to the list. Any gap in the
+one issued last rules, for better or worse, so an update is just added to the list. Any hole in the
 party's time on the leg closes it. In [examples/afternoon-gale.json](examples/afternoon-gale.json),
 leg 2 has three periods, with a gale from 14:00 to 16:00:
 

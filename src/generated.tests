@@ -78,13 +78,13 @@ fn margin(edit rng: Rng, roomy: Int) -> Int {
 
 // Few are missed, so that whole plans still pass often enough.
 fn any_back_by(edit rng: Rng, due_back: Moment) -> Moment? {
-  gaps = [1us, 30s, 1m, 61s, 30m, 30h]
-  gap = gaps[rng.below(gaps.size)]
+  offsets = [1us, 30s, 1m, 61s, 30m, 30h]
+  offset = offsets[rng.below(offsets.size)]
   match rng.below(10) {
     0..=3 => none
-    4..=6 => due_back + gap
+    4..=6 => due_back + offset
     7..=8 => due_back
-    else => due_back - gap
+    else => due_back - offset
   }
 }
 

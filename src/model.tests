@@ -537,7 +537,7 @@ test "a list of one is judged as a lone forecast is" (seed: u64) {
   expect listed.review().findings == case.review().findings
 }
 
-// Each of these is a count of half hours, so that ties, gaps and periods that meet are common.
+// Each of these is a count of half hours, so that ties, holes and periods that meet are common.
 type HalfHours = Int where 0 <= it <= 9
 data Period { issued: HalfHours, from: HalfHours, until: HalfHours, is_windy: Bool, is_cold: Bool }
 

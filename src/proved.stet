@@ -90,7 +90,7 @@ pub proof fn nobody_travels_without_a_current_forecast(review: Review, leg: Size
   }
 }
 
-pub proof fn nobody_travels_through_a_gap_or_a_warning(review: Review, leg: Size, moment: Moment) {
+pub proof fn nobody_travels_through_a_hole_or_a_warning(review: Review, leg: Size, moment: Moment) {
   require leg < review.trip.plan.route.size
 
   spec on_leg = review.trip.schedule.stages[leg].window
@@ -291,7 +291,7 @@ pub proof fn no_return_lacks_a_current_forecast(review: Review, finding: Finding
   }
 }
 
-pub proof fn no_return_goes_through_a_gap_or_a_warning(
+pub proof fn no_return_goes_through_a_hole_or_a_warning(
   review: Review,
   finding: Finding,
   crossed: Size,

@@ -372,12 +372,15 @@ test "the forecast that was issued last rules, for better or worse" {
 test "a closed leg names the hazards of the forecasts that rule, or of them all if none does" {
   stale = Forecast { ..calm("06:00", "13:00"), issued: at("21:59") - 24h, temperature_c: -36 }
   fog = Forecast { ..calm("16:00", "24:00"), visibility_km: 0.5 }
-  gap = "the forecast doesn't cover the time on the leg"
+  hole = "the forecast doesn't cover the time on the leg"
   expect closes_leg_2(
     [stale, windy("14:00", "15:00"), windy("15:00", "16:00"), fog],
-    "the forecast is too old, {gap}, too much wind, too cold",
+    "the forecast is too old, {hole}, too much wind, too cold",
   )
-  expect closes_leg_2([windy("06:00", "12:00"), fog], "{gap}, too much wind, too little visibility")
+  expect closes_leg_2(
+    [windy("06:00", "12:00"), fog],
+    "{hole}, too much wind, too little visibility",
+  )
   expect closes_leg_2([], "no forecast")
 }
 

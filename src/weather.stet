@@ -1,4 +1,6 @@
 // Whether a leg's forecasts let the party travel on it.
+//
+// A hole is any of its time on the leg that no forecast covers.
 import ./plan { Forecast }
 import ./policy { WeatherLimits }
 import ./schedule { Schedule, Window }
@@ -27,11 +29,11 @@ pub fn hazards(
   none_rules = forecasts.all(forecast => overlap(forecast, window) is none)
   var found = List<Hazard>()
   if none_rules or not is_covered(window, forecasts) { found.push(:not_covered) }
-  spec has_no_gap = found.is_empty()
+  spec has_no_hole = found.is_empty()
   proof inside_is_covered_with_its_ends(window, forecasts, none)
   for at, forecast in forecasts {
     invariant found.is_empty()
-      == (has_no_gap and every done in forecasts[..at] {
+      == (has_no_hole and every done in forecasts[..at] {
         is_good(done, limits, schedule) or not rules_during(window, done, forecasts)
       })
 
@@ -75,7 +77,7 @@ fn overlap(forecast: Forecast, window: Window) -> Window? {
   Window { from, until }
 }
 
-// Whether the forecasts, or those issued after some time, leave no gap in the window.
+// Whether the forecasts, or those issued after some time, leave no hole in the window.
 fn is_covered(window: Window, forecasts: [Forecast], issued_after: Moment? = none) -> Bool {
   require window.from <= window.until
   claim result == covers_all_of(window, forecasts, issued_after)
@@ -90,7 +92,7 @@ fn is_covered(window: Window, forecasts: [Forecast], issued_after: Moment? = non
     start = reached
     spec next_tick = min(tick_of(start) + 1, tick_of(window.until))
     for at, forecast in forecasts {
-      // A pass that gets no further has found a gap.
+      // A pass that gets no further has found a hole.
       invariant reached > start
         or (reached == start and not any_covers(forecasts[..at], issued_after, next_tick))
 
@@ -106,7 +108,7 @@ fn is_covered(window: Window, forecasts: [Forecast], issued_after: Moment? = non
 }
 
 // The proofs count time in ticks of half a microsecond, so that there's a tick inside even the
-// shortest gap between two Moments.
+// shortest hole between two Moments.
 pub spec fn tick_of(moment: Moment) -> Int { 2 * moment.micros() }
 
 // This leaves out the window's two ends, since a forecast that only touches one doesn't rule.

@@ -44,7 +44,7 @@ fn second_leg_hazards(forecasts: [Forecast]) -> List<Hazard> {
   hazards(forecasts, camp_policy().weather, schedule, schedule.stages[1].window)
 }
 
-test "the shortest gap closes a leg, or lets an older forecast rule" {
+test "the shortest hole closes a leg, or lets an older forecast rule" {
   morning = calm("06:00", "13:00")
   afternoon = Forecast { ..calm("13:00", "24:00"), valid_from: at("13:00") + 1us }
   older = windy("06:00", "24:00", issued: "05:00")
