@@ -199,7 +199,7 @@ For any finding, such as `review.weakest()` or a window's `a_minute_later`,
 ## What's proved
 
 These hold for every review that finishes. [src/rules.stet](src/rules.stet) says what passing means,
-and [src/proved.stet](src/proved.stet) says, separately, what must never happen to a party.
+and [src/harms/](src/harms) says, separately, what must never happen to a party.
 
 Passing:
 

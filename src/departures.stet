@@ -1,7 +1,7 @@
 // When the party could leave: the plan is reviewed again as leaving at each minute.
 import ./finding { Finding }
+import ./harms/lateness { a_late_trip_fails_and_is_the_weakest_point, is_out_too_long }
 import ./plan { Plan }
-import ./proved { a_late_trip_fails_and_is_the_weakest_point, is_out_too_long }
 import ./review { Review }
 import ./rules
 

@@ -1,4 +1,7 @@
 // What it means to pass each scenario, written for the proofs. None of this is run.
+//
+// The claims in harms/ say separately what must never happen, as the party would put it. Only their
+// proofs use these terms, so that the claims can't share a mistake with them.
 import time
 import ./finding { Finding, Response, Scenario }
 import ./fuel { exact_top_up, left_in_cans, need_no_cans }
