@@ -7,7 +7,6 @@ import ../rules
 import ../schedule { Schedule, Window }
 import ../trip { Trip }
 import ../weather
-import ./route { stays_out }
 
 spec fn given_for(leg: Leg) -> [Forecast] {
   several = leg.forecasts else []
@@ -35,29 +34,40 @@ spec fn is_safe_at(trip: Trip, leg: Int, moment: Moment) -> Bool {
   }
 }
 
-proof fn an_open_leg_is_safe(trip: Trip, leg: Size, window: Window, moment: Moment) {
-  require leg < trip.plan.route.size, rules.is_open_during(trip, leg, window)
-  require window.from <= moment < window.until
-  claim is_safe_at(trip, leg, moment)
-
-  all = given_for(trip.plan.route[leg])
-  tick = weather.tick_of(moment) + 1
-  prove all == rules.forecasts_of(trip.plan.route[leg])
-  prove weather.is_during(window, tick)
+// One of the leg's forecasts is current at the review, and doesn't end before `moment`.
+spec fn has_current_forecast(trip: Trip, leg: Int, moment: Moment) -> Bool {
+  now = trip.schedule.reviewed
+  any forecast in given_for(trip.plan.route[leg]) {
+    forecast.issued <= now
+      and moment <= forecast.valid_until
+      and now - forecast.issued <= trip.policy.weather.max_forecast_age_hours * 1h
+  }
 }
 
-pub proof fn nobody_travels_through_a_hole_or_a_warning(review: Review, leg: Size, moment: Moment) {
+pub proof fn nobody_travels_without_a_current_forecast(review: Review, leg: Size, moment: Moment) {
   require leg < review.trip.plan.route.size
 
+  // There's no hole and no warning at any moment when the party is on the leg.
   spec on_leg = review.trip.schedule.stages[leg].window
   claim if review.meets_policy() and on_leg.from <= moment < on_leg.until {
     is_safe_at(review.trip, leg, moment)
   }
 
-  prove rules.is_part_of(review.trip, :leg(leg))
-  if review.meets_policy() and on_leg.from <= moment < on_leg.until {
-    an_open_leg_is_safe(review.trip, leg, on_leg, moment)
+  // That relies on the schedule, and says nothing of a leg that's given no time. This holds
+  // whatever the schedule's times are: some forecast is current at the review, and isn't over.
+  claim if review.meets_policy() {
+    has_current_forecast(review.trip, leg, review.trip.schedule.reviewed)
   }
+
+  prove rules.is_part_of(review.trip, :leg(leg))
+  if review.meets_policy() {
+    an_open_leg_is_safe_and_current(review.trip, leg, on_leg, moment)
+  }
+}
+
+// The party takes leg `later` with or after leg `earlier`, and isn't at camp in between.
+pub spec fn stays_out(plan: Plan, earlier: Int, later: Int) -> Bool {
+  earlier <= later and every leg in earlier..later { plan.route[leg].to != plan.camp }
 }
 
 // From setting out on leg `crossed` until the party is back over it, if it turns at the end of
@@ -68,18 +78,19 @@ spec fn until_recrossed(trip: Trip, crossed: Int, leg: Int) -> Window {
   Window { from: stages[crossed].window.from, until: stages[leg].window.until + minutes * 1m }
 }
 
-pub proof fn no_return_goes_through_a_hole_or_a_warning(
+// Turning back crosses the legs from camp up to the loss, and going on those from it to camp.
+pub proof fn no_return_lacks_a_current_forecast(
   review: Review,
   finding: Finding,
   crossed: Size,
   moment: Moment,
 ) {
   require review.findings.has(finding), crossed < review.trip.plan.route.size
-  require review.trip.schedule.stages[crossed].window.from <= moment
 
+  // There's no hole and no warning at any moment when the party may be on a leg that it crosses.
   spec trip = review.trip
   spec as_planned = trip.schedule.stages[crossed].window
-  claim if finding.scenario is :loss(leg, _) {
+  claim if finding.scenario is :loss(leg, _) and as_planned.from <= moment {
     every response in finding.responses {
       may_be_there = match response.action {
         :turn_back =>
@@ -92,86 +103,30 @@ pub proof fn no_return_goes_through_a_hole_or_a_warning(
     }
   }
 
-  if finding.scenario is :loss(leg, lost) {
-    if stays_out(trip.plan, crossed, leg) and rules.can_turn_back(trip, leg, lost) {
-      window = until_recrossed(trip, crossed, leg)
-      prove rules.is_open_to_recross(trip, crossed, leg)
-      if moment < window.until { an_open_leg_is_safe(trip, crossed, window, moment) }
-    }
-
-    if stays_out(trip.plan, leg, crossed) and rules.can_go_on(trip, leg, lost) {
-      prove rules.is_open(trip, crossed)
-      if moment < as_planned.until { an_open_leg_is_safe(trip, crossed, as_planned, moment) }
-    }
-  }
-}
-
-// One of the leg's forecasts is current at the review, and doesn't end before `moment`.
-spec fn has_current_forecast(trip: Trip, leg: Int, moment: Moment) -> Bool {
-  now = trip.schedule.reviewed
-  any forecast in given_for(trip.plan.route[leg]) {
-    forecast.issued <= now
-      and moment <= forecast.valid_until
-      and now - forecast.issued <= trip.policy.weather.max_forecast_age_hours * 1h
-  }
-}
-
-proof fn an_open_leg_has_a_current_forecast(trip: Trip, leg: Size, window: Window) {
-  require leg < trip.plan.route.size, rules.is_open_during(trip, leg, window)
-  claim has_current_forecast(trip, leg, window.until)
-
-  // It's the one that was issued last, of those for the end of the window.
-  end = window.until - 1us
-  prove window.from < window.until
-  an_open_leg_is_safe(trip, leg, window, end)
-  all = given_for(trip.plan.route[leg])
-  latest = all.filter(forecast => is_for(forecast, end)).max_by(forecast => forecast.issued)
-  prove latest is some(ruler)
-    and all.has(ruler)
-    and is_for(ruler, end)
-    and every other in all { not is_for(other, end) or other.issued <= ruler.issued }
-}
-
-pub proof fn nobody_travels_without_a_current_forecast(review: Review, leg: Size) {
-  require leg < review.trip.plan.route.size
-  claim if review.meets_policy() {
-    has_current_forecast(review.trip, leg, review.trip.schedule.reviewed)
-  }
-
-  prove rules.is_part_of(review.trip, :leg(leg))
-
-  if review.meets_policy() {
-    an_open_leg_has_a_current_forecast(review.trip, leg, review.trip.schedule.stages[leg].window)
-  }
-}
-
-// Turning back crosses the legs from camp up to the loss, and going on those from it to camp.
-pub proof fn no_return_lacks_a_current_forecast(review: Review, finding: Finding, crossed: Size) {
-  require review.findings.has(finding), crossed < review.trip.plan.route.size
-
+  // That too says nothing of a leg that's given no time. However long the crossing is taken to be,
+  // some forecast is current at the review, and isn't over by the time of the loss.
   claim if finding.scenario is :loss(leg, _) {
     every response in finding.responses {
-      is_crossed = (response.action is :turn_back and stays_out(review.trip.plan, crossed, leg))
-        or (response.action is :go_on and stays_out(review.trip.plan, leg, crossed))
+      is_crossed = (response.action is :turn_back and stays_out(trip.plan, crossed, leg))
+        or (response.action is :go_on and stays_out(trip.plan, leg, crossed))
       if response.works() and is_crossed {
-        has_current_forecast(review.trip, crossed, review.trip.schedule.stages[leg].window.until)
+        has_current_forecast(trip, crossed, trip.schedule.stages[leg].window.until)
       }
     }
   }
 
   if finding.scenario is :loss(leg, lost) {
-    trip = review.trip
     if stays_out(trip.plan, crossed, leg) and rules.can_turn_back(trip, leg, lost) {
       prove rules.is_open_to_recross(trip, crossed, leg)
       prove rules.driving_minutes_of(trip.plan.route[crossed..leg + 1]) >= 0
-      an_open_leg_has_a_current_forecast(trip, crossed, until_recrossed(trip, crossed, leg))
+      an_open_leg_is_safe_and_current(trip, crossed, until_recrossed(trip, crossed, leg), moment)
     }
 
     if stays_out(trip.plan, leg, crossed) and rules.can_go_on(trip, leg, lost) {
       prove rules.is_open(trip, crossed)
-      an_open_leg_has_a_current_forecast(trip, crossed, trip.schedule.stages[crossed].window)
+      an_open_leg_is_safe_and_current(trip, crossed, as_planned, moment)
       prove rules.minutes_through(trip.plan, leg) <= rules.minutes_through(trip.plan, crossed)
-      prove trip.schedule.stages[leg].window.until <= trip.schedule.stages[crossed].window.until
+      prove trip.schedule.stages[leg].window.until <= as_planned.until
     }
   }
 }
@@ -192,4 +147,34 @@ pub proof fn no_order_of_forecasts_opens_or_closes_a_leg(
   require is_permutation(listed, reordered)
   claim weather.hazards(listed, limits, schedule, window).is_empty()
     == weather.hazards(reordered, limits, schedule, window).is_empty()
+}
+
+proof fn an_open_leg_is_safe(trip: Trip, leg: Size, window: Window, moment: Moment) {
+  require leg < trip.plan.route.size, rules.is_open_during(trip, leg, window)
+  require window.from <= moment < window.until
+  claim is_safe_at(trip, leg, moment)
+
+  all = given_for(trip.plan.route[leg])
+  tick = weather.tick_of(moment) + 1
+  prove all == rules.forecasts_of(trip.plan.route[leg])
+  prove weather.is_during(window, tick)
+}
+
+proof fn an_open_leg_is_safe_and_current(trip: Trip, leg: Size, window: Window, moment: Moment) {
+  require leg < trip.plan.route.size, rules.is_open_during(trip, leg, window)
+  claim if window.from <= moment < window.until { is_safe_at(trip, leg, moment) }
+  claim has_current_forecast(trip, leg, window.until)
+
+  if window.from <= moment < window.until { an_open_leg_is_safe(trip, leg, window, moment) }
+
+  // The current one is the one that was issued last, of those for the end of the window.
+  end = window.until - 1us
+  prove window.from < window.until
+  an_open_leg_is_safe(trip, leg, window, end)
+  all = given_for(trip.plan.route[leg])
+  latest = all.filter(forecast => is_for(forecast, end)).max_by(forecast => forecast.issued)
+  prove latest is some(ruler)
+    and all.has(ruler)
+    and is_for(ruler, end)
+    and every other in all { not is_for(other, end) or other.issued <= ruler.issued }
 }

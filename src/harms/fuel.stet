@@ -4,7 +4,7 @@ import ../fuel { exact_top_up, left_in_cans }
 import ../plan { Snowmobile }
 import ../review { Review }
 import ../rules
-import ./route { stays_out }
+import ./forecasts { stays_out }
 
 // Even with all of `cans` to itself, it would run dry before it had gone this far.
 spec fn runs_dry(snowmobile: Snowmobile, cans: Int, metres: Int) -> Bool {
