@@ -1,5 +1,6 @@
 // Compares the words that the library gives one at a time with the report's, on generated plans.
 import ./src/generated { Case }
+import ./src/sections { lines_under }
 
 // Reviews a plan in which every kind of name has control characters in it, and ends with `ending`.
 fn review_with_odd_names(seed: u64, ending: Str) -> Review {
@@ -12,30 +13,27 @@ fn review_with_odd_names(seed: u64, ending: Str) -> Review {
   case.review()
 }
 
-fn lines_under(heading: Str, review: Review) -> List<Text> {
-  (_, some(rest)) = render(review, lists_all: true).cut_text("\n{heading}:\n") else return []
-  rest.cut_text("\n\n").0.lines().map(line => Text(line))
-}
-
 test "each shortfall has the report's line and name" (seed: u64, ending: Text) {
   review = review_with_odd_names(seed, ending)
-  lines = lines_under("Missing", review).filter(line => not line.starts_with("  That adds weight."))
-  expect lines == review.shortfalls().map(shortfall => "  {shortfall_line(review, shortfall)}")
+  lines = lines_under("Missing", render(review, lists_all: true))
+    .filter(line => not line.starts_with("That adds weight."))
+  expect lines == review.shortfalls().map(shortfall => shortfall_line(review, shortfall))
   for n, shortfall in review.shortfalls() {
-    expect lines[n].starts_with("  {resource_name(shortfall.resource)}: ")
+    expect lines[n].starts_with("{resource_name(shortfall.resource)}: ")
   }
 }
 
 test "each gap has the report's line" (seed: u64) {
   review = Case(seed).review()
   warning = if review.shortfalls().is_empty() { "" } else { "That won't be enough. " }
-  expect lines_under("{warning}Review the plan again once it has", review)
-    == review.party_gaps().map(gap => "  {gap_line(review, gap)}")
+  expect lines_under("{warning}Review the plan again once it has", render(review, lists_all: true))
+    == review.party_gaps().map(gap => gap_line(review, gap))
 }
 
 test "each scenario has the report's title" (seed: u64, ending: Text) {
   review = review_with_odd_names(seed, ending)
-  headings = lines_under("All scenarios", review).filter(line => not line.starts_with("    "))
+  headings = lines_under("All scenarios", render(review, lists_all: true))
+    .filter(line => not line.starts_with("  "))
   expect headings.map(heading => Text(heading.cut_last(':').0))
-    == review.findings.map(finding => "  {scenario_title(review, finding.scenario)}")
+    == review.findings.map(finding => scenario_title(review, finding.scenario))
 }

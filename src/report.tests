@@ -4,6 +4,7 @@ import ./plan { Forecast, Leg, Sled }
 import ./samples {
   afternoon_gale, at, back_by, calm, camp_policy, radar_trip, radar_trip_with, windy,
 }
+import ./sections { headings_in, lines_under }
 
 fn report_on(plan: Plan) -> Text { render(Review(camp_policy(), plan, at("08:00"))) }
 
@@ -90,24 +91,20 @@ test "a list of what's missing says that it may overload a sled" {
 }
 
 const weight_line = "That adds weight. Review the plan again with each sled's new loaded_kg."
-
-fn lines_under_missing(text: Str) -> List<Text> {
-  (_, some(rest)) = text.cut_text("\nMissing:\n") else return []
-  rest.cut_text("\n\n").0.lines().map(line => Text(line.trim_prefix("  ")))
-}
+const review_again = "Review the plan again once it has"
+const wont_be_enough = "That won't be enough. Review the plan again once it has"
 
 test "a berth is asked for, though a seat would get the party home" {
   var plan = radar_trip()
   plan.snowmobiles[1].sled.berths = 2
   text = report_on(plan)
   expect text.starts_with("FAIL: the plan breaks camp policy in 3 of 13 scenarios.")
-  expect lines_under_missing(text) == ["berths: 1 more, not on Red or its sled", weight_line]
-  expect text.cut_text("Failed scenarios:\n").1?.lines().filter(line => line.contains("turn back"))
-    == [
-      "    turn back: no; seats (has 2, needs 3)",
-      "    turn back: no; seats (has 2, needs 3)",
-      "    turn back: no; seats (has 2, needs 3); fuel (has 40 L, needs 55 L)",
-    ]
+  expect lines_under("Missing", text) == ["berths: 1 more, not on Red or its sled", weight_line]
+  expect lines_under("Failed scenarios", text).filter(line => line.contains("turn back")) == [
+    "  turn back: no; seats (has 2, needs 3)",
+    "  turn back: no; seats (has 2, needs 3)",
+    "  turn back: no; seats (has 2, needs 3); fuel (has 40 L, needs 55 L)",
+  ]
 }
 
 test "the food that's asked for is just enough without another seat" {
@@ -115,7 +112,7 @@ test "the food that's asked for is just enough without another seat" {
   plan.snowmobiles[1].sled.food_kg = 3.6
   text = report_on(plan)
   expect text.starts_with("FAIL: the plan breaks camp policy in 3 of 13 scenarios.")
-  expect lines_under_missing(text) == ["food: 2 kg more, not on Red or its sled", weight_line]
+  expect lines_under("Missing", text) == ["food: 2 kg more, not on Red or its sled", weight_line]
 
   plan.snowmobiles[1].sled.food_kg = 5.6
   expect report_on(plan).starts_with("PASS: ")
@@ -128,7 +125,7 @@ test "three things for a shelter are asked for before one seat" {
   plan.snowmobiles[1].sled = Sled { ..plan.snowmobiles[1].sled, berths: 0, stoves: 0, food_kg: 0 }
   text = report_on(plan)
   expect text.starts_with("FAIL: the plan breaks camp policy in 6 of 13 scenarios.")
-  expect lines_under_missing(text) == [
+  expect lines_under("Missing", text) == [
     "berths: 3 more, not on Red or its sled",
     "stoves: 1 more, not on Red or its sled",
     "food: 5.6 kg more, not on Red or its sled",
@@ -145,7 +142,7 @@ test "a return that has its seats can still be the nearest way out" {
   blue.sled = Sled { ..blue.sled, berths: 0, stoves: 0 }
   text = report_on(plan)
   expect text.starts_with("FAIL: the plan breaks camp policy in 2 of 13 scenarios.")
-  expect lines_under_missing(text)
+  expect lines_under("Missing", text)
     == ["fuel: 5 L more in cans, not on Red or its sled", weight_line]
 }
 
@@ -153,8 +150,8 @@ test "missing fuel is asked for in cans" {
   var plan = radar_trip()
   plan.snowmobiles[0].tank_litres = 5
   text = report_on(plan)
-  expect weakest_in(text)[1].ends_with("fuel (has 65 L, needs 66 L)")
-  expect lines_under_missing(text) == ["fuel: 1 L more in cans", weight_line]
+  expect lines_under("Weakest point", text)[1].ends_with("fuel (has 65 L, needs 66 L)")
+  expect lines_under("Missing", text) == ["fuel: 1 L more in cans", weight_line]
 
   plan.snowmobiles[1].sled.fuel_litres = 11
   expect report_on(plan).starts_with("PASS: ")
@@ -171,7 +168,7 @@ test "the cans come before where they can't go, and filling a tank may take less
   blue.sled = Sled { loaded_kg: 0 }
   text = report_on(plan)
   expect text.starts_with("FAIL: the plan breaks camp policy in 2 of 13 scenarios.")
-  expect lines_under_missing(text)
+  expect lines_under("Missing", text)
     == ["fuel: 21 L more in cans, not on Red or its sled", weight_line]
 
   plan.snowmobiles[1].tank_litres = 30
@@ -181,7 +178,7 @@ test "the cans come before where they can't go, and filling a tank may take less
 test "stove fuel isn't asked for in cans" {
   var plan = radar_trip()
   plan.snowmobiles[1].sled.stove_litres = 1.5
-  expect lines_under_missing(report_on(plan))
+  expect lines_under("Missing", report_on(plan))
     == ["stove fuel: 0.25 L more, not on Red or its sled", weight_line]
 }
 
@@ -191,7 +188,7 @@ test "seats are asked for when the ordinary trip is short of them" {
   text = report_on(plan)
   expect text.starts_with("FAIL: the plan breaks camp policy in 1 of 13 scenarios.")
   expect text.contains("Failed scenarios:\n  Ordinary trip: FAILS\n")
-  expect lines_under_missing(text) == ["seats: 1 more"]
+  expect lines_under("Missing", text) == ["seats: 1 more"]
 }
 
 test "shelter is asked for even with a lone snowmobile" {
@@ -200,7 +197,7 @@ test "shelter is asked for even with a lone snowmobile" {
   plan.snowmobiles[0].sled = Sled { ..plan.snowmobiles[0].sled, food_kg: 9, stove_litres: 3 }
   text = report_on(plan)
   expect text.starts_with("FAIL: the plan breaks camp policy in 3 of 10 scenarios.")
-  expect lines_under_missing(text) == [
+  expect lines_under("Missing", text) == [
     "berths: 3 more, not on Red or its sled",
     "stoves: 1 more, not on Red or its sled",
     "food: 5.6 kg more, not on Red or its sled",
@@ -286,9 +283,7 @@ test "every hazard is given in its own words" {
 
 test "a report gives each scenario's own verdict, reserve days and ways out" (seed: u64) {
   review = Case(seed).review()
-  (_, some(listed)) = render(review, lists_all: true).cut_text("All scenarios:\n")
-    else panic("every scenario is listed")
-  var lines = listed.lines().reversed()
+  var lines = lines_under("All scenarios", render(review, lists_all: true)).reversed()
   for finding in review.findings {
     heading = lines.pop() else panic("a scenario is left out")
     expect heading.contains(if finding.passes() { ": passes" } else { ": FAILS" })
@@ -388,11 +383,6 @@ fn report_for_a_day(plan: Plan) -> Text {
   render_with_departures(Departures(Review(camp_policy(), plan, at("08:00")), 24))
 }
 
-fn departures_in(text: Str) -> List<Text> {
-  (_, some(rest)) = text.cut_text("\nDepartures that pass:\n") else return []
-  rest.cut_text("\n\n").0.lines().map(line => Text(line))
-}
-
 test "each window says what fails a minute later" {
   expect report_for_a_day(afternoon_gale()).starts_with("""
     FAIL: the plan breaks camp policy in 1 of 13 scenarios.
@@ -417,10 +407,10 @@ test "a window ends when the forecasts would be too old" {
     plan.route[leg].forecast = Forecast { ..calm("06:00", "24:00"), valid_until: at("24:00") + 24h }
   }
 
-  expect departures_in(report_for_a_day(plan)) == [
-    "  2027-05-14 08:00 UTC to 2027-05-14 18:00 UTC. A minute later:",
-    "    Ordinary trip on leg 1 (Camp to Weather mast): FAILS",
-    "      travel as planned: no; leg 1: the forecast is too old",
+  expect lines_under("Departures that pass", report_for_a_day(plan)) == [
+    "2027-05-14 08:00 UTC to 2027-05-14 18:00 UTC. A minute later:",
+    "  Ordinary trip on leg 1 (Camp to Weather mast): FAILS",
+    "    travel as planned: no; leg 1: the forecast is too old",
   ]
 }
 
@@ -432,14 +422,15 @@ test "with no window, the report says whether the forecasts allow a departure" {
     "Departures that pass:\n  None, though the forecasts allow some.\n\nWeakest point:",
   )
 
-  expect departures_in(report_for_a_day(radar_trip_with([windy("06:00", "24:00")])))
-    == ["  None, and the forecasts allow none."]
+  expect lines_under("Departures that pass", report_for_a_day(radar_trip_with([
+    windy("06:00", "24:00"),
+  ]))) == ["None, and the forecasts allow none."]
 }
 
 test "a name can't forge a window" {
   var plan = afternoon_gale()
   plan.route[1].to = "Radar\n  2027-05-14 09:00 UTC to 2027-05-14 12:00 UTC"
-  expect departures_in(report_for_a_day(plan)).size == 6
+  expect lines_under("Departures that pass", report_for_a_day(plan)).size == 6
 }
 
 test "a search leaves the rest of the report as it was" (seed: u64, lists_all: Bool) {
@@ -448,11 +439,6 @@ test "a search leaves the rest of the report as it was" (seed: u64, lists_all: B
       .cut_text("Departures that pass:\n")
     else panic("the section is missing")
   expect "{head}{rest.cut_text("\n\n").1 else ""}" == render(review, lists_all)
-}
-
-fn weakest_in(text: Str) -> List<Text> {
-  (_, some(rest)) = text.cut_text("\nWeakest point:\n") else panic("there's no weakest point")
-  rest.cut_text("\n\n").0.lines().map(line => Text(line))
 }
 
 test "a plan that's only late has nothing missing" {
@@ -474,46 +460,37 @@ test "a plan that's only late has nothing missing" {
     """
 }
 
-// Returns the sections between the weakest point and the failed scenarios.
-fn advice_in(text: Str) -> Text {
-  (_, some(weakest)) = text.cut_text("\nWeakest point:\n") else panic("there's no weakest point")
-  (_, some(rest)) = weakest.cut_text("\n\nFailed scenarios:").0.cut_text("\n\n") else return ""
-  rest
-}
-
 test "a late plan's list says that it won't be enough" {
+  reason = "the party due back by 2027-05-14 17:30 UTC"
   var plan = back_by("17:30")
   for edit snowmobile in plan.snowmobiles { snowmobile.sled.food_kg = 5 }
-  expect report_on(plan).starts_with("FAIL: the plan breaks camp policy in 3 of 13 scenarios.")
-  expect advice_in(report_on(plan)) == """
-    Missing:
-      food: 0.6 kg more, not on Red or its sled
-      That adds weight. Review the plan again with each sled's new loaded_kg.
-
-    That won't be enough. Review the plan again once it has:
-      the party due back by 2027-05-14 17:30 UTC
-    """
+  hungry = report_on(plan)
+  expect hungry.starts_with("FAIL: the plan breaks camp policy in 3 of 13 scenarios.")
+  expect headings_in(hungry) == ["Weakest point", "Missing", wont_be_enough, "Failed scenarios"]
+  expect lines_under("Missing", hungry)
+    == ["food: 0.6 kg more, not on Red or its sled", weight_line]
+  expect lines_under(wont_be_enough, hungry) == [reason]
 
   for edit snowmobile in plan.snowmobiles { snowmobile.sled.food_kg = 5.6 }
-  expect report_on(plan).starts_with("FAIL: the plan breaks camp policy in 1 of 13 scenarios.")
-  expect advice_in(report_on(plan)) == """
-    Review the plan again once it has:
-      the party due back by 2027-05-14 17:30 UTC
-    """
+  fed = report_on(plan)
+  expect fed.starts_with("FAIL: the plan breaks camp policy in 1 of 13 scenarios.")
+  expect headings_in(fed) == ["Weakest point", review_again, "Failed scenarios"]
+  expect lines_under(review_again, fed) == [reason]
 
   plan.departure = at("09:30")
-  expect report_on(plan).starts_with("PASS: ") and advice_in(report_on(plan)) == ""
+  expect report_on(plan).starts_with("PASS: ") and headings_in(report_on(plan)) == ["Weakest point"]
 }
 
 test "being back in time is the last thing that a plan is said to need" {
   var plan = Plan { ..radar_trip(), back_by: time.parse("2027-05-14T15:30:45-02:00") }
   plan.snowmobiles.truncate(1)
-  expect report_on(plan).starts_with("FAIL: the plan breaks camp policy in 7 of 10 scenarios.")
-  expect advice_in(report_on(plan)).ends_with("""
-    That won't be enough. Review the plan again once it has:
-      a second snowmobile, which will need a driver and fuel
-      the party due back by 2027-05-14 17:30 UTC
-    """)
+  text = report_on(plan)
+  expect text.starts_with("FAIL: the plan breaks camp policy in 7 of 10 scenarios.")
+  expect headings_in(text) == ["Weakest point", "Missing", wont_be_enough, "Failed scenarios"]
+  expect lines_under(wont_be_enough, text) == [
+    "a second snowmobile, which will need a driver and fuel",
+    "the party due back by 2027-05-14 17:30 UTC",
+  ]
 }
 
 test "the minutes late are rounded up, even from a back_by that's before the departure" {
@@ -534,15 +511,15 @@ test "a late trip is the weakest point, though a loss would leave the party with
   (now, minutes) = each(("08:00", 30), ("10:45", 75))
   text = render(Review(camp_policy(), plan, at(now)))
   expect text.starts_with("FAIL: the plan breaks camp policy in 7 of 10 scenarios.")
-  expect weakest_in(text)
-    == ["  Ordinary trip: FAILS", "    travel as planned: no; due back {minutes} minutes late"]
+  expect lines_under("Weakest point", text)
+    == ["Ordinary trip: FAILS", "  travel as planned: no; due back {minutes} minutes late"]
 }
 
 test "being late comes after the other reasons on its line" {
-  expect departures_in(report_for_a_day(back_by("23:59"))) == [
-    "  2027-05-14 08:00 UTC to 2027-05-14 15:59 UTC. A minute later:",
-    "    Ordinary trip: FAILS",
-    "      travel as planned: no; people trained in first aid (has 1, needs 2); due back 1 minute late",
+  expect lines_under("Departures that pass", report_for_a_day(back_by("23:59"))) == [
+    "2027-05-14 08:00 UTC to 2027-05-14 15:59 UTC. A minute later:",
+    "  Ordinary trip: FAILS",
+    "    travel as planned: no; people trained in first aid (has 1, needs 2); due back 1 minute late",
   ]
 }
 
@@ -558,9 +535,9 @@ test "back_by changes only the ordinary trip, and only if it's late" (
   if to_spare >= 0s {
     expect render(limited, lists_all: true) == render(unlimited, lists_all: true)
   } else {
-    expect weakest_in(render(limited))[0] == "  Ordinary trip: FAILS"
+    expect lines_under("Weakest point", render(limited))[0] == "Ordinary trip: FAILS"
     expect limited.findings[1..] == unlimited.findings[1..]
-    expect lines_under_missing(render(limited)) == lines_under_missing(render(unlimited))
+    expect lines_under("Missing", render(limited)) == lines_under("Missing", render(unlimited))
   }
 }
 
@@ -570,7 +547,7 @@ test "a sled's fuel can be too heavy to tow, though its loaded_kg isn't" {
   text = report_on(plan)
   expect text.starts_with("FAIL: the plan breaks camp policy in 1 of 13 scenarios.")
   expect text.ends_with("no; towing capacity of Red (has 300 kg, needs 302 kg)\n")
-  expect lines_under_missing(text) == ["towing capacity of Red: 2 kg more"]
+  expect lines_under("Missing", text) == ["towing capacity of Red: 2 kg more"]
 
   plan.snowmobiles[0].sled.fuel_litres = 417
   expect report_on(plan).starts_with("PASS: ")
@@ -582,7 +559,7 @@ test "the drivers' training is listed twice if the policy also asks for it as a 
   plan.people[1].training.retain(course => course.skill != "snowmobile")
   text = render(Review(policy, plan, at("08:00")))
   expect text.starts_with("FAIL: the plan breaks camp policy in 1 of 13 scenarios.")
-  expect lines_under_missing(text) == ["drivers: 1 more", "people trained in snowmobile: 1 more"]
+  expect lines_under("Missing", text) == ["drivers: 1 more", "people trained in snowmobile: 1 more"]
 }
 
 test "a leg's skills fail the ordinary trip, but not a return that crosses it" {
@@ -590,7 +567,8 @@ test "a leg's skills fail the ordinary trip, but not a return that crosses it" {
   plan.people[2].training = []
   text = render(Review(camp_policy(), plan, at("08:00")), lists_all: true)
   expect text.starts_with("FAIL: the plan breaks camp policy in 1 of 13 scenarios.")
-  expect weakest_in(text)[0] == "  Ordinary trip on leg 2 (Weather mast to Radar): FAILS"
+  expect lines_under("Weakest point", text)[0]
+    == "Ordinary trip on leg 2 (Weather mast to Radar): FAILS"
   expect text.cut_text("Loss of Blue on leg 1").1?.lines()[2] == "    go on to camp: yes"
 }
 
