@@ -1,51 +1,50 @@
 import ./generated { Case }
-import ./samples { afternoon_gale, at, calm, camp_policy, radar_trip, radar_trip_with, windy }
-
-fn search(plan: Plan, hours: SearchHours, now: Moment = at("08:00")) -> Departures {
-  Departures(Review(camp_policy(), plan, now), hours)
-}
+import ./samples { afternoon_gale, at, calm, radar_trip, radar_trip_with, review_of, windy }
 
 fn Departures.spans(self) -> List<(Moment, Moment)> {
   @windows.map(window => (window.first, window.last))
 }
 
 test "only whole minutes are tried, and both ends are included" {
-  expect search(radar_trip(), 2).spans() == [(at("08:00"), at("10:00"))]
-  expect search(radar_trip(), 2, at("08:00") + 1us).spans() == [(at("08:01"), at("10:00"))]
-  expect search(radar_trip(), 2, at("08:00") - 1us).spans() == [(at("08:00"), at("09:59"))]
+  expect Departures(review_of(radar_trip()), 2).spans() == [(at("08:00"), at("10:00"))]
+  expect Departures(review_of(radar_trip(), at("08:00") + 1us), 2).spans()
+    == [(at("08:01"), at("10:00"))]
+  expect Departures(review_of(radar_trip(), at("08:00") - 1us), 2).spans()
+    == [(at("08:00"), at("09:59"))]
 }
 
 test "the departure that was planned changes no window" {
   moved = Plan { ..afternoon_gale(), departure: at("10:00") + each(-100h, 30s, 100h) }
-  expect search(moved, 24).windows == search(afternoon_gale(), 24).windows
+  expect Departures(review_of(moved), 24).windows
+    == Departures(review_of(afternoon_gale()), 24).windows
 }
 
 test "a single minute is a window" {
-  expect search(radar_trip_with([calm("12:00", "15:30")]), 24).spans()
+  expect Departures(review_of(radar_trip_with([calm("12:00", "15:30")])), 24).spans()
     == [(at("10:00"), at("10:00"))]
 }
 
 test "a window that reaches the last minute ends with the search, though the next would fail" {
-  expect search(afternoon_gale(), 1, at("07:30")).windows
+  expect Departures(review_of(afternoon_gale(), at("07:30")), 1).windows
     == [DepartureWindow { first: at("07:30"), last: at("08:30"), a_minute_later: none }]
 }
 
 test "a forecast that's dated after the review stays so, however late the party leaves" {
-  found = search(radar_trip_with([calm("06:00", "24:00", issued: "08:01")]), 24)
+  found = Departures(review_of(radar_trip_with([calm("06:00", "24:00", issued: "08:01")])), 24)
   expect found.windows.is_empty() and not found.forecasts_allow_some
 }
 
 test "the forecasts can allow a departure that a leg's skills don't" {
   var plan = radar_trip()
   plan.people[2].training = []
-  found = search(plan, 1)
+  found = Departures(review_of(plan), 1)
   expect found.windows.is_empty() and found.forecasts_allow_some
 }
 
 test "the forecasts allow no departure if the legs are only open for different ones" {
   var plan = radar_trip_with([windy("06:00", "14:00"), calm("14:00", "24:00")])
   plan.route[0].forecast = calm("06:00", "13:59")
-  expect not search(plan, 24).forecasts_allow_some
+  expect not Departures(review_of(plan), 24).forecasts_allow_some
 }
 
 // Most generated plans fail at any time, so this takes the next that passes as planned.
@@ -83,12 +82,12 @@ test "the windows agree with a review of each minute" (seed: u64, passes_as_plan
 
 test "back_by stays fixed while the departure moves" {
   morning = (at("08:00"), at("08:30"))
-  expect search(samples.back_by("22:00", afternoon_gale()), 24).spans()
+  expect Departures(review_of(samples.back_by("22:00", afternoon_gale())), 24).spans()
     == [morning, (at("14:00"), at("14:00"))]
-  expect search(samples.back_by("21:59", afternoon_gale()), 24).spans() == [morning]
+  expect Departures(review_of(samples.back_by("21:59", afternoon_gale())), 24).spans() == [morning]
 }
 
 test "the forecasts can allow a departure that back_by doesn't" {
-  found = search(samples.back_by("15:59"), 24)
+  found = Departures(review_of(samples.back_by("15:59")), 24)
   expect found.windows.is_empty() and found.forecasts_allow_some
 }

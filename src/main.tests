@@ -26,7 +26,7 @@ test "a plan that passes exits with 0" with scenarios {
 }
 
 test "the library lists all of the example's scenarios as the command does" with scenarios {
-  review = Review(samples.camp_policy(), samples.radar_trip(), samples.at("08:00"))
+  review = samples.review_of(samples.radar_trip())
   with_tool(() => {
     expect run_command("policy plan --all {that_morning}").stdout
       == departure_review.render(review, lists_all: true)
@@ -256,7 +256,7 @@ test "the exit code is for the planned departure, whatever the search finds" wit
 
 test "the library gives the command's departures, with or without --all" with scenarios {
   plan = samples.afternoon_gale()
-  found = Departures(Review(samples.camp_policy(), plan, samples.at("08:00")), 24)
+  found = Departures(samples.review_of(plan), 24)
   (option, lists_all) = each(("", false), ("--all", true))
   with_tool(() => {
     write_file("gale", json.encode(plan))
@@ -296,7 +296,7 @@ test "a back_by with no date exits with 2" with scenarios {
 
 test "a window ends at the last minute that has the party back in time" with scenarios {
   source = with_back_by(plan_json, each(`"2027-05-14T20:00:00Z"`, `"2027-05-14T20:00:30Z"`))
-  review = Review(samples.camp_policy(), Plan.from_json(source), samples.at("08:00"))
+  review = samples.review_of(Plan.from_json(source))
   with_tool(() => {
     write_file("timed", source)
     run = run_command("policy timed {that_morning} --departures 24")
@@ -333,5 +333,5 @@ test "a damaged plan is refused or reviewed, and never panics" (position: u16, n
   index = Int(position) % source.size
   if new_byte is some(byte) { source[index] = byte } else { source.truncate(index) }
   plan = Plan.from_json(source) catch _ { return }
-  _ = report.render(Review(samples.camp_policy(), plan, samples.at("08:00")), lists_all: true)
+  _ = report.render(samples.review_of(plan), lists_all: true)
 }

@@ -2,11 +2,11 @@ import time
 import ./generated { Case }
 import ./plan { Forecast, Leg, Sled }
 import ./samples {
-  afternoon_gale, at, back_by, calm, camp_policy, radar_trip, radar_trip_with, windy,
+  afternoon_gale, at, back_by, calm, camp_policy, radar_trip, radar_trip_with, review_of, windy,
 }
 import ./sections { headings_in, lines_under }
 
-fn report_on(plan: Plan) -> Text { render(Review(camp_policy(), plan, at("08:00"))) }
+fn report_on(plan: Plan) -> Text { render(review_of(plan)) }
 
 test "a plan that passes" {
   expect report_on(radar_trip()) == """
@@ -295,7 +295,7 @@ test "a report gives each scenario's own verdict, reserve days and ways out" (se
 }
 
 test "a late departure is pointed out" {
-  expect render(Review(camp_policy(), radar_trip(), at("10:30"))).lines()[1]
+  expect render(review_of(radar_trip(), at("10:30"))).lines()[1]
     == "Leaves 2027-05-14 10:30 UTC (later than planned), due back 2027-05-14 18:30 UTC."
 }
 
@@ -343,7 +343,7 @@ fn closes_leg_2(forecasts: [Forecast], reasons: Str) -> Bool {
 
 test "periods may meet, and an evening gale only stops a return that would be in it" {
   var periods = [windy("15:30", "24:00"), calm("06:00", "13:00"), calm("13:00", "15:30")]
-  text = render(Review(camp_policy(), radar_trip_with(periods), at("08:00")), lists_all: true)
+  text = render(review_of(radar_trip_with(periods)), lists_all: true)
   expect text.starts_with("PASS: ")
   (_, some(loss)) = text.cut_text("Loss of Blue on leg 2") else panic("the loss isn't listed")
   expect loss.lines()[1..3] == ["    turn back: no; leg 2: too much wind", "    go on to camp: yes"]
@@ -379,9 +379,7 @@ test "a closed leg names the hazards of the forecasts that rule, or of them all 
   expect closes_leg_2([], "no forecast")
 }
 
-fn report_for_a_day(plan: Plan) -> Text {
-  render_with_departures(Departures(Review(camp_policy(), plan, at("08:00")), 24))
-}
+fn report_for_a_day(plan: Plan) -> Text { render_with_departures(Departures(review_of(plan), 24)) }
 
 test "each window says what fails a minute later" {
   expect report_for_a_day(afternoon_gale()).starts_with("""
@@ -509,7 +507,7 @@ test "a late trip is the weakest point, though a loss would leave the party with
   var plan = back_by("17:30")
   plan.snowmobiles.truncate(1)
   (now, minutes) = each(("08:00", 30), ("10:45", 75))
-  text = render(Review(camp_policy(), plan, at(now)))
+  text = render(review_of(plan, at(now)))
   expect text.starts_with("FAIL: the plan breaks camp policy in 7 of 10 scenarios.")
   expect lines_under("Weakest point", text)
     == ["Ordinary trip: FAILS", "  travel as planned: no; due back {minutes} minutes late"]
@@ -565,7 +563,7 @@ test "the drivers' training is listed twice if the policy also asks for it as a 
 test "a leg's skills fail the ordinary trip, but not a return that crosses it" {
   var plan = radar_trip()
   plan.people[2].training = []
-  text = render(Review(camp_policy(), plan, at("08:00")), lists_all: true)
+  text = render(review_of(plan), lists_all: true)
   expect text.starts_with("FAIL: the plan breaks camp policy in 1 of 13 scenarios.")
   expect lines_under("Weakest point", text)[0]
     == "Ordinary trip on leg 2 (Weather mast to Radar): FAILS"
@@ -573,7 +571,7 @@ test "a leg's skills fail the ordinary trip, but not a return that crosses it" {
 }
 
 test "seconds aren't printed, though they can make a plan late" {
-  text = render(Review(camp_policy(), back_by("18:00"), at("10:00") + 20s))
+  text = render(review_of(back_by("18:00"), at("10:00") + 20s))
   expect text.lines()[..2] == [
     "FAIL: the plan breaks camp policy in 1 of 13 scenarios.",
     "Leaves 2027-05-14 10:00 UTC (later than planned), due back 2027-05-14 18:00 UTC.",
@@ -586,7 +584,7 @@ test "a report with every section has them in order" {
   plan.people.truncate(2)
   plan.snowmobiles.truncate(1)
   plan.route[1].skills["crevasse rescue"] = 3
-  found = Departures(Review(camp_policy(), plan, at("08:00")), 2)
+  found = Departures(review_of(plan), 2)
   expect render_with_departures(found, lists_all: true).starts_with("""
     FAIL: the plan breaks camp policy in 5 of 10 scenarios.
     Leaves 2027-05-14 10:00 UTC, due back 2027-05-14 18:00 UTC.

@@ -1,10 +1,8 @@
 import ./plan { Leg, Sled, Snowmobile }
-import ./samples { at, camp_policy, radar_trip }
-
-fn review(plan: Plan) -> Review { Review(camp_policy(), plan, at("08:00")) }
+import ./samples { at, camp_policy, radar_trip, review_of }
 
 test "the sample passes, and is weakest when it has to shelter on one sled" {
-  passed = review(radar_trip())
+  passed = review_of(radar_trip())
   expect passed.meets_policy()
   expect passed.findings.size == 1 + 3 + 3 * 2 + 3
   expect passed.weakest().scenario == :loss(2, 0)
@@ -16,16 +14,18 @@ test "the sample passes, and is weakest when it has to shelter on one sled" {
 test "a share that's smaller by less than a percent is still the weakest" {
   var plan = radar_trip()
   plan.route.push(Leg { ..plan.route[2], km: 0.5, drive_minutes: 5 })
-  expect review(plan).weakest().scenario == :loss(3, 0)
-  expect review(plan).weakest().coverage().percent() == 114  // It needs 1.753 litres, and not 1.75.
+  expect review_of(plan).weakest().scenario == :loss(3, 0)
+
+  // It needs 1.753 litres, and not 1.75.
+  expect review_of(plan).weakest().coverage().percent() == 114
 }
 
 test "a leg without a forecast fails the plan, and is its weakest point" {
   leg = each(0, 1, 2)
   var plan = radar_trip()
   plan.route[leg].forecast = none
-  expect not review(plan).meets_policy()
-  expect review(plan).weakest().scenario == :leg(leg)
+  expect not review_of(plan).meets_policy()
+  expect review_of(plan).weakest().scenario == :leg(leg)
 }
 
 test "a plan that passed in the morning fails once its forecasts are old" {
@@ -38,12 +38,12 @@ test "a plan that passed in the morning fails once its forecasts are old" {
 test "one loss that can't be survived fails the plan" {
   var plan = radar_trip()
   plan.snowmobiles[1].sled.berths = 2
-  expect not review(plan).meets_policy()
-  expect review(plan).weakest().scenario == :loss(0, 0)
+  expect not review_of(plan).meets_policy()
+  expect review_of(plan).weakest().scenario == :loss(0, 0)
 }
 
 test "a plan that passes lacks nothing, though it couldn't return without Red" {
-  expect review(radar_trip()).shortfalls() == []
+  expect review_of(radar_trip()).shortfalls() == []
 }
 
 test "each shortfall is the largest on any leg, for the response that's nearest to working" {
@@ -54,7 +54,7 @@ test "each shortfall is the largest on any leg, for the response that's nearest 
   plan.snowmobiles[1].sled.food_kg = 4
   plan.snowmobiles[0].sled.berths = 0  // Without Blue, it's nearer to the fuel than to the berths.
   plan.snowmobiles[0].sled.fuel_litres = 4
-  expect review(plan).shortfalls() == [
+  expect review_of(plan).shortfalls() == [
     Shortfall { without: none, resource: :skill("crevasse rescue"), missing: 1 },
     Shortfall { without: 0, resource: :food, missing: 1600 },
     Shortfall { without: 1, resource: :fuel, missing: 2000 },
@@ -66,7 +66,7 @@ test "if the weather blocks both ways home, it's shelter that's missing" {
   plan.route[0].forecast = none
   plan.route[2].forecast = none
   plan.snowmobiles[0].sled.stoves = 0
-  expect review(plan).shortfalls() == [Shortfall { without: 1, resource: :stoves, missing: 1 }]
+  expect review_of(plan).shortfalls() == [Shortfall { without: 1, resource: :stoves, missing: 1 }]
 }
 
 // Without Red, the party has its seats but no driver, and nothing to shelter with.
@@ -87,7 +87,7 @@ fn driverless_trip() -> Plan {
 test "fuel to turn back isn't asked for when going on needs only the same driver" {
   var plan = driverless_trip()
   plan.snowmobiles[1].tank_litres = 40
-  expect review(plan).shortfalls() == [
+  expect review_of(plan).shortfalls() == [
     Shortfall { without: none, resource: :drivers, missing: 2 },
     Shortfall { without: 0, resource: :drivers, missing: 1 },
   ]
@@ -96,7 +96,7 @@ test "fuel to turn back isn't asked for when going on needs only the same driver
 test "fuel to turn back isn't asked for when going on needs the same driver and less fuel" {
   var plan = driverless_trip()
   plan.snowmobiles[1].tank_litres = 29  // Turning back from the last leg would take 26 litres more.
-  expect review(plan).shortfalls() == [
+  expect review_of(plan).shortfalls() == [
     Shortfall { without: none, resource: :drivers, missing: 2 },
     Shortfall { without: 0, resource: :drivers, missing: 1 },
     Shortfall { without: 0, resource: :fuel, missing: 1000 },
@@ -106,8 +106,8 @@ test "fuel to turn back isn't asked for when going on needs the same driver and 
 test "a lone snowmobile is a gap, since a second one needs fuel that the list can't ask for" {
   var plan = radar_trip()
   plan.snowmobiles.truncate(1)
-  expect review(plan).party_gaps() == [:lone_snowmobile]
-  expect review(plan).shortfalls() == [
+  expect review_of(plan).party_gaps() == [:lone_snowmobile]
+  expect review_of(plan).shortfalls() == [
     Shortfall { without: 0, resource: :berths, missing: 3 },
     Shortfall { without: 0, resource: :stoves, missing: 1 },
     Shortfall { without: 0, resource: :food, missing: 5600 },
@@ -118,23 +118,23 @@ test "a lone snowmobile is a gap, since a second one needs fuel that the list ca
 
   sled = Sled { loaded_kg: 2, food_kg: 1, stove_litres: 0.5 }
   plan.snowmobiles.push(Snowmobile { ..plan.snowmobiles[0], name: "Green", sled })
-  expect review(plan).party_gaps() == []
-  expect review(plan).shortfalls() == [Shortfall { without: 0, resource: :fuel, missing: 6000 }]
+  expect review_of(plan).party_gaps() == []
+  expect review_of(plan).shortfalls() == [Shortfall { without: 0, resource: :fuel, missing: 6000 }]
 
   plan.snowmobiles[1].sled.fuel_litres = 6
-  expect review(plan).meets_policy()
+  expect review_of(plan).meets_policy()
 }
 
 test "a party has too few people only if training them all wouldn't do" {
   var plan = radar_trip()
   plan.people.truncate(2)
   for edit person in plan.people { person.training = [] }
-  expect review(plan).party_gaps() == []
+  expect review_of(plan).party_gaps() == []
 
   match each("drivers", "a leg's skill") {
     "drivers" => plan.snowmobiles.push(Snowmobile { ..plan.snowmobiles[0], name: "Green" })
     else => plan.route[1].skills["crevasse rescue"] = 3
   }
 
-  expect review(plan).party_gaps() == [:too_few_people]
+  expect review_of(plan).party_gaps() == [:too_few_people]
 }

@@ -2,6 +2,7 @@
 import time
 import ./plan { Forecast, Leg, Plan }
 import ./policy { Policy }
+import ./review { Review }
 
 pub const policy_json: [u8] = embed "../examples/policy.json"
 pub const plan_json: [u8] = embed "../examples/radar-trip.json"
@@ -18,6 +19,11 @@ pub fn radar_trip() -> Plan {
 pub fn at(clock: Str) -> Moment {
   if clock == "24:00" { return at("00:00") + 24h }
   time.parse("2027-05-14T{clock}:00Z") else panic("not a time")
+}
+
+// Reviews a plan against the sample policy, by default two hours before the radar trip leaves.
+pub fn review_of(plan: Plan, now: Moment = at("08:00")) -> Review {
+  Review(camp_policy(), plan, now)
 }
 
 pub fn calm(from: Str, until: Str, issued: Str = "06:00") -> Forecast {
