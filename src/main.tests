@@ -15,6 +15,17 @@ fn with_tool(scene: fn()) {
   })
 }
 
+// Runs the command at 08:00, on a file named "changed" that holds this plan.
+fn run_on(plan: [u8], options: Str = "") -> CommandResult {
+  write_file("changed", plan)
+  run_command("policy changed {that_morning} {options}")
+}
+
+// What `run_on` gives for a plan that's bad input: exit code 2, the reason and no report.
+fn refusal(reason: Str) -> CommandResult {
+  CommandResult { exit_code: 2, stderr: "departure-review: changed: {reason}\n" }
+}
+
 test "a plan that passes exits with 0" with scenarios {
   with_tool(() => {
     run = run_command("policy plan {that_morning}")
@@ -68,11 +79,8 @@ test "input that can't be used exits with 2, and gives no verdict" with scenario
     expect run_command("policy x")
       == CommandResult { exit_code: 2, stderr: "departure-review: \"x\": no such file or folder\n" }
 
-    write_file("bad", plan_json.replace(`"seats": 3`, `"seats": 0`))
-    expect run_command("policy bad") == CommandResult {
-      exit_code: 2,
-      stderr: "departure-review: bad: \"snowmobiles[0].seats\": must be 1 to 10000\n",
-    }
+    expect run_on(plan_json.replace(`"seats": 3`, `"seats": 0`))
+      == refusal(`"snowmobiles[0].seats": must be 1 to 10000`)
 
     expect run_command("plan policy").exit_code == 2
     expect run_command("policy plan --at noon").exit_code == 2
@@ -92,17 +100,14 @@ test "a plan with no legs, no people or no snowmobiles exits with 2" with scenar
     ("snowmobiles", "needs at least one snowmobile, and a different name for each"),
   )
   with_tool(() => {
-    write_file("empty", with_empty(field))
-    expect run_command("policy empty {that_morning}")
-      == CommandResult { exit_code: 2, stderr: "departure-review: empty: \"{field}\": {reason}\n" }
+    expect run_on(with_empty(field)) == refusal("\"{field}\": {reason}")
   })
 }
 
 test "a leg with both forecast and forecasts exits with 2" with scenarios {
   with_tool(() => {
-    write_file("both", plan_json.replace(`"km": 30,`, `"km": 30, "forecasts": [],`))
-    run = run_command("policy both {that_morning}")
-    expect (run.exit_code, run.stdout) == (2, "")
+    expect run_on(plan_json.replace(`"km": 30,`, `"km": 30, "forecasts": [],`))
+      == refusal(`"route[1]": can't have both forecast and forecasts`)
   })
 }
 
@@ -110,13 +115,10 @@ test "a forecast that doesn't end after it starts exits with 2, and is pointed o
   own = samples.radar_trip().route[1].all_forecasts()
   updated = json.encode(samples.radar_trip_with(own + [samples.windy("14:00", "23:00", "07:00")]))
   with_tool(() => {
-    write_file("listed", updated.replace("2027-05-14T23:00", "2027-05-14T00:00"))
-    write_file("alone", plan_json.replace("2027-05-15T00:00", "2027-05-14T06:00"))
-    (file, place) = each(("listed", "route[1].forecasts[1]"), ("alone", "route[0].forecast"))
-    expect run_command("policy {file} {that_morning}") == CommandResult {
-      exit_code: 2,
-      stderr: "departure-review: {file}: \"{place}\": valid_until has to be after valid_from\n",
-    }
+    expect run_on(updated.replace("2027-05-14T23:00", "2027-05-14T00:00"))
+      == refusal(`"route[1].forecasts[1]": valid_until has to be after valid_from`)
+    expect run_on(plan_json.replace("2027-05-15T00:00", "2027-05-14T06:00"))
+      == refusal(`"route[0].forecast": valid_until has to be after valid_from`)
   })
 }
 
@@ -130,14 +132,9 @@ fn with_misdated_gale(until: Str) -> Text {
 
 test "an update that had ended when it was issued exits with 2, and is pointed out" with scenarios {
   with_tool(() => {
-    write_file("gale", with_misdated_gale(each("00:00:00", "07:00:00")))
-    expect run_command("policy gale {that_morning}") == CommandResult {
-      exit_code: 2,
-      stderr: "departure-review: gale: \"route[1].forecasts[1]\": valid_until has to be after issued\n",
-    }
-
-    write_file("gale", with_misdated_gale("07:00:01"))
-    expect run_command("policy gale {that_morning}").exit_code == 0
+    expect run_on(with_misdated_gale(each("00:00:00", "07:00:00")))
+      == refusal(`"route[1].forecasts[1]": valid_until has to be after issued`)
+    expect run_on(with_misdated_gale("07:00:01")).exit_code == 0
   })
 }
 
@@ -145,15 +142,10 @@ test "a forecast from the future only fails the plan, unless it ends by then" wi
   var plan = samples.radar_trip()
   plan.route[0].forecast = samples.calm("06:00", "24:00", issued: "09:00")
   with_tool(() => {
-    write_file("soon", json.encode(plan))
-    run = run_command("policy soon {that_morning}")
+    run = run_on(json.encode(plan))
     expect run.exit_code == 1 and run.stdout.contains("leg 1: the forecast is dated in the future")
-
-    write_file("over", json.encode(plan).replace("2027-05-14T09:00", "2027-05-15T06:00"))
-    expect run_command("policy over {that_morning}") == CommandResult {
-      exit_code: 2,
-      stderr: "departure-review: over: \"route[0].forecast\": valid_until has to be after issued\n",
-    }
+    expect run_on(json.encode(plan).replace("2027-05-14T09:00", "2027-05-15T06:00"))
+      == refusal(`"route[0].forecast": valid_until has to be after issued`)
   })
 }
 
@@ -167,23 +159,17 @@ test "a stop on the last leg exits with 2, unless it's of 0 minutes" with scenar
   round_trip.route = [Leg { ..round_trip.route[2], km: 100, drive_minutes: 315 }]
   advice = "the last leg's stop_minutes has to be 0, so give the work its own waypoint"
   with_tool(() => {
-    write_file("loop", json.encode(round_trip).replace(`"stop_minutes":0`, `"stop_minutes":600`))
-    write_file("brief", with_last_stop(1))
-    file = each("loop", "brief")
-    expect run_command("policy {file} {that_morning}")
-      == CommandResult { exit_code: 2, stderr: "departure-review: {file}: {advice}\n" }
-
-    write_file("zero", with_last_stop(0))
-    expect run_command("policy zero {that_morning}") == run_command("policy plan {that_morning}")
+    expect run_on(json.encode(round_trip).replace(`"stop_minutes":0`, `"stop_minutes":600`))
+      == refusal(advice)
+    expect run_on(with_last_stop(1)) == refusal(advice)
+    expect run_on(with_last_stop(0)) == run_on(plan_json)
   })
 }
 
 test "a route that doesn't end at camp is refused for that, and not for its stop" with scenarios {
   reason = "the route's last leg has to end at the camp"
   with_tool(() => {
-    write_file("astray", with_last_stop(10).replace(`"to": "Camp"`, `"to": "camp"`))
-    expect run_command("policy astray {that_morning}")
-      == CommandResult { exit_code: 2, stderr: "departure-review: astray: {reason}\n" }
+    expect run_on(with_last_stop(10).replace(`"to": "Camp"`, `"to": "camp"`)) == refusal(reason)
   })
 }
 
@@ -204,27 +190,20 @@ test "two people with matching names exit with 2" with scenarios {
   )
   reason = `"people": needs at least one person, and a different name for each`
   with_tool(() => {
-    write_file("twice", with_drivers(first, second))
-    expect run_command("policy twice {that_morning}")
-      == CommandResult { exit_code: 2, stderr: "departure-review: twice: {reason}\n" }
+    expect run_on(with_drivers(first, second)) == refusal(reason)
   })
 }
 
 test "two snowmobiles with matching names exit with 2" with scenarios {
   reason = `"snowmobiles": needs at least one snowmobile, and a different name for each`
   with_tool(() => {
-    write_file("twice", plan_json.replace("Red", "Red 1").replace("Blue", "Red1"))
-    expect run_command("policy twice {that_morning}")
-      == CommandResult { exit_code: 2, stderr: "departure-review: twice: {reason}\n" }
+    expect run_on(plan_json.replace("Red", "Red 1").replace("Blue", "Red1")) == refusal(reason)
   })
 }
 
 test "an accent or a number makes a different name" with scenarios {
   (first, second) = each(("René", "Rene"), ("Søren", "Soren"), ("Olsen 1", "Olsen 2"))
-  with_tool(() => {
-    write_file("alike", with_drivers(first, second))
-    expect run_command("policy alike {that_morning}").exit_code == 0
-  })
+  with_tool(() => { expect run_on(with_drivers(first, second)).exit_code == 0 })
 }
 
 test "--departures searches from the time of the review" with scenarios {
@@ -242,14 +221,12 @@ test "--departures searches from the time of the review" with scenarios {
 
 test "the exit code is for the planned departure, whatever the search finds" with scenarios {
   with_tool(() => {
-    write_file("gale", json.encode(samples.afternoon_gale()))
-    expect run_command("policy gale {that_morning} --departures {each(24, 72)}").exit_code == 1
+    gale = samples.afternoon_gale()
+    expect run_on(json.encode(gale), "--departures {each(24, 72)}").exit_code == 1
+    expect run_on(json.encode(samples.back_by("22:00", gale)), "--departures 24").exit_code == 1
 
-    write_file("timed", json.encode(samples.back_by("22:00", samples.afternoon_gale())))
-    expect run_command("policy timed {that_morning} --departures 24").exit_code == 1
-
-    write_file("brief", json.encode(samples.radar_trip_with([samples.calm("12:00", "15:30")])))
-    run = run_command("policy brief {that_morning} --departures 1")
+    brief = samples.radar_trip_with([samples.calm("12:00", "15:30")])
+    run = run_on(json.encode(brief), "--departures 1")
     expect run.exit_code == 0 and run.stdout.contains("None, and the forecasts allow none.")
   })
 }
@@ -259,8 +236,7 @@ test "the library gives the command's departures, with or without --all" with sc
   found = Departures(samples.review_of(plan), 24)
   (option, lists_all) = each(("", false), ("--all", true))
   with_tool(() => {
-    write_file("gale", json.encode(plan))
-    run = run_command("policy gale {that_morning} --departures 24 {option}")
+    run = run_on(json.encode(plan), "--departures 24 {option}")
     expect run.stdout == departure_review.render_with_departures(found, lists_all)
     expect run.stdout.contains("All scenarios:") == lists_all
   })
@@ -274,11 +250,11 @@ fn with_back_by(plan: [u8], value: Str) -> List<u8> {
 test "a back_by that's null or just met changes nothing in the report" with scenarios {
   value = each(`null`, `"2027-05-14T18:00:00Z"`, `"2027-05-14T16:00:00-02:00"`)
   with_tool(() => {
-    write_file("timed", with_back_by(plan_json, value))
-    expect run_command("policy timed {that_morning}") == run_command("policy plan {that_morning}")
+    timed = with_back_by(plan_json, value)
+    expect run_on(timed) == run_on(plan_json)
 
-    run = run_command("policy timed --all {that_morning}")
-    expect run.exit_code == 0 and run == run_command("policy plan --all {that_morning}")
+    run = run_on(timed, "--all")
+    expect run.exit_code == 0 and run == run_on(plan_json, "--all")
 
     // This return would reach camp at 18:15.
     expect run.stdout.cut_text("Loss of Blue on leg 2").1?.lines()[1] == "    turn back: yes"
@@ -287,10 +263,9 @@ test "a back_by that's null or just met changes nothing in the report" with scen
 
 test "a back_by with no date exits with 2" with scenarios {
   with_tool(() => {
-    write_file("timed", with_back_by(plan_json, `"18:00"`))
-    run = run_command("policy timed {that_morning}")
+    run = run_on(with_back_by(plan_json, `"18:00"`))
     expect (run.exit_code, run.stdout) == (2, "")
-    expect run.stderr.starts_with(`departure-review: timed: "back_by"`)
+    expect run.stderr.starts_with(`departure-review: changed: "back_by"`)
   })
 }
 
@@ -298,8 +273,7 @@ test "a window ends at the last minute that has the party back in time" with sce
   source = with_back_by(plan_json, each(`"2027-05-14T20:00:00Z"`, `"2027-05-14T20:00:30Z"`))
   review = samples.review_of(Plan.from_json(source))
   with_tool(() => {
-    write_file("timed", source)
-    run = run_command("policy timed {that_morning} --departures 24")
+    run = run_on(source, "--departures 24")
     expect run.exit_code == 0
     expect run.stdout == departure_review.render_with_departures(Departures(review, 24))
     expect run.stdout.lines()[3..8] == [
