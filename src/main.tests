@@ -1,9 +1,10 @@
 // These tests run the real main on a simulated machine.
 import departure_review
 import server/scenarios { CommandResult, run_command, start_command, write_file }
+import ./bad_input { UncheckedForecast, plan_json_with }
 import ./generated { Case }
-import ./plan { Forecast, Leg }
-import ./samples { plan_json, policy_json }
+import ./plan { Leg }
+import ./samples { at, plan_json, policy_json }
 
 const that_morning = "--at 2027-05-14T08:00:00Z"
 
@@ -112,10 +113,15 @@ test "a leg with both forecast and forecasts exits with 2" with scenarios {
 }
 
 test "a forecast that doesn't end after it starts exits with 2, and is pointed out" with scenarios {
-  own = samples.radar_trip().route[1].all_forecasts()
-  updated = json.encode(samples.radar_trip_with(own + [samples.windy("14:00", "23:00", "07:00")]))
+  update = UncheckedForecast {
+    issued: at("07:00"),
+    valid_from: at("14:00"),
+    valid_until: at("00:00"),
+    wind_m_s: 15,
+  }
+
   with_tool(() => {
-    expect run_on(updated.replace("2027-05-14T23:00", "2027-05-14T00:00"))
+    expect run_on(plan_json_with(update, leg: 1, is_listed: true))
       == refusal(`"route[1].forecasts[1]": valid_until has to be after valid_from`)
     expect run_on(plan_json.replace("2027-05-15T00:00", "2027-05-14T06:00"))
       == refusal(`"route[0].forecast": valid_until has to be after valid_from`)
@@ -123,28 +129,32 @@ test "a forecast that doesn't end after it starts exits with 2, and is pointed o
 }
 
 // The text of a plan whose leg 2 has an update of a gale, issued at 07:00 but dated from yesterday.
-fn with_misdated_gale(until: Str) -> Text {
-  gale = Forecast { ..samples.windy("14:00", "23:00", issued: "07:00"), wind_m_s: 25 }
-  json.encode(samples.radar_trip_with(samples.radar_trip().route[1].all_forecasts() + [gale]))
-    .replace("2027-05-14T14:00:00", "2027-05-13T14:00:00")
-    .replace("2027-05-14T23:00:00", "2027-05-14T{until}")
+fn with_misdated_gale(valid_until: Moment) -> Text {
+  valid_from = at("14:00") - 24h
+  gale = UncheckedForecast { issued: at("07:00"), valid_from, valid_until, wind_m_s: 25 }
+  plan_json_with(gale, leg: 1, is_listed: true)
 }
 
 test "an update that had ended when it was issued exits with 2, and is pointed out" with scenarios {
   with_tool(() => {
-    expect run_on(with_misdated_gale(each("00:00:00", "07:00:00")))
+    expect run_on(with_misdated_gale(at(each("00:00", "07:00"))))
       == refusal(`"route[1].forecasts[1]": valid_until has to be after issued`)
-    expect run_on(with_misdated_gale("07:00:01")).exit_code == 0
+    expect run_on(with_misdated_gale(at("07:00") + 1s)).exit_code == 0
   })
 }
 
 test "a forecast from the future only fails the plan, unless it ends by then" with scenarios {
-  var plan = samples.radar_trip()
-  plan.route[0].forecast = samples.calm("06:00", "24:00", issued: "09:00")
+  soon = UncheckedForecast {
+    issued: at("09:00"),
+    valid_from: at("06:00"),
+    valid_until: at("24:00"),
+  }
+
+  over = UncheckedForecast { ..soon, issued: at("06:00") + 24h }
   with_tool(() => {
-    run = run_on(json.encode(plan))
+    run = run_on(plan_json_with(soon, leg: 0, is_listed: false))
     expect run.exit_code == 1 and run.stdout.contains("leg 1: the forecast is dated in the future")
-    expect run_on(json.encode(plan).replace("2027-05-14T09:00", "2027-05-15T06:00"))
+    expect run_on(plan_json_with(over, leg: 0, is_listed: false))
       == refusal(`"route[0].forecast": valid_until has to be after issued`)
   })
 }

@@ -1,5 +1,6 @@
 import sim
 import tasks
+import ./bad_input { UncheckedForecast, plan_json_with }
 import ./samples { at, calm, plan_json, radar_trip }
 
 // Returns why the sample plan is refused once `before` is replaced by `after`.
@@ -114,18 +115,19 @@ test "a forecast is taken just if it still had some time to come when it was iss
 ) {
   is_of_use = [0, 1, 2, 3].any(hour => issued <= hour and from <= hour < until)
   leg = Sim.below(3)
-  midnight = at("00:00")
-  source = json.encode(with_forecast(calm("21:02", "21:03", issued: "21:01"), leg, is_listed))
-    .replace("T21:01", "T0{issued}:00")
-    .replace("T21:02", "T0{from}:00")
-    .replace("T21:03", "T0{until}:00")
-  expect can_read(source) == is_of_use
+  given = UncheckedForecast {
+    issued: at("00:00") + issued * 1h,
+    valid_from: at("00:00") + from * 1h,
+    valid_until: at("00:00") + until * 1h,
+  }
+
+  expect can_read(plan_json_with(given, leg, is_listed)) == is_of_use
   expect is_of_use == can_build(() => {
     forecast = Forecast {
       ..calm("06:00", "24:00"),
-      issued: midnight + issued * 1h,
-      valid_from: midnight + from * 1h,
-      valid_until: midnight + until * 1h,
+      issued: given.issued,
+      valid_from: given.valid_from,
+      valid_until: given.valid_until,
     }
 
     with_forecast(forecast, leg, is_listed)
