@@ -1,3 +1,4 @@
+// The helpers come first, then whole reports, and then each part in the order that it's printed.
 import time
 import ./generated { Case }
 import ./plan { Forecast, Leg, Sled }
@@ -6,7 +7,23 @@ import ./samples {
 }
 import ./sections { headings_in, lines_under }
 
+const weight_line = "That adds weight. Review the plan again with each sled's new loaded_kg."
+const review_again = "Review the plan again once it has"
+const wont_be_enough = "That won't be enough. Review the plan again once it has"
+
 fn report_on(plan: Plan) -> Text { render(review_of(plan)) }
+
+fn report_for_a_day(plan: Plan) -> Text { render_with_departures(Departures(review_of(plan), 24)) }
+
+// Whether the ordinary trip on leg 2 is all that fails with these forecasts, for just these
+// reasons.
+fn closes_leg_2(forecasts: [Forecast], reasons: Str) -> Bool {
+  text = report_on(radar_trip_with(forecasts))
+  text.starts_with("FAIL: the plan breaks camp policy in 1 of 13 scenarios.\n")
+    and text.ends_with("\n    travel as planned: no; leg 2: {reasons}\n")
+}
+
+// Whole reports.
 
 test "a plan that passes" {
   expect report_on(radar_trip()) == """
@@ -56,157 +73,23 @@ test "a plan that fails" {
     """
 }
 
-test "a list of what's missing says when it won't be enough" {
-  var plan = radar_trip()
-  plan.snowmobiles.truncate(1)
-  plan.people.truncate(1)
-  expect report_on(plan).contains("""
-    Missing:
-      people trained in first aid: 1 more
-      people trained in crevasse rescue: 1 more
-      berths: 1 more, not on Red or its sled
-      stoves: 1 more, not on Red or its sled
-      food: 1.867 kg more, not on Red or its sled
-      stove fuel: 0.584 L more, not on Red or its sled
-      That adds weight. Review the plan again with each sled's new loaded_kg.
+test "a plan that's only late has nothing missing" {
+  expect report_on(back_by("17:30")) == """
+    FAIL: the plan breaks camp policy in 1 of 13 scenarios.
+    Leaves 2027-05-14 10:00 UTC, due back 2027-05-14 18:00 UTC.
 
-    That won't be enough. Review the plan again once it has:
-      a second snowmobile, which will need a driver and fuel
-      more people to drive or to train, who will need seats, berths and supplies
+    Weakest point:
+      Ordinary trip: FAILS
+        travel as planned: no; due back 30 minutes late
+
+    Review the plan again once it has:
+      the party due back by 2027-05-14 17:30 UTC
 
     Failed scenarios:
-    """)
-}
+      Ordinary trip: FAILS
+        travel as planned: no; due back 30 minutes late
 
-test "a list of what's missing says that it may overload a sled" {
-  var plan = radar_trip()
-  plan.snowmobiles[1].sled.loaded_kg = 250  // That's all that Blue can tow.
-  plan.snowmobiles[1].sled.food_kg = 5.5
-  expect report_on(plan).contains("""
-    Missing:
-      food: 0.1 kg more, not on Red or its sled
-      That adds weight. Review the plan again with each sled's new loaded_kg.
-
-    """)
-}
-
-const weight_line = "That adds weight. Review the plan again with each sled's new loaded_kg."
-const review_again = "Review the plan again once it has"
-const wont_be_enough = "That won't be enough. Review the plan again once it has"
-
-test "a berth is asked for, though a seat would get the party home" {
-  var plan = radar_trip()
-  plan.snowmobiles[1].sled.berths = 2
-  text = report_on(plan)
-  expect text.starts_with("FAIL: the plan breaks camp policy in 3 of 13 scenarios.")
-  expect lines_under("Missing", text) == ["berths: 1 more, not on Red or its sled", weight_line]
-  expect lines_under("Failed scenarios", text).filter(line => line.contains("turn back")) == [
-    "  turn back: no; seats (has 2, needs 3)",
-    "  turn back: no; seats (has 2, needs 3)",
-    "  turn back: no; seats (has 2, needs 3); fuel (has 40 L, needs 55 L)",
-  ]
-}
-
-test "the food that's asked for is just enough without another seat" {
-  var plan = radar_trip()
-  plan.snowmobiles[1].sled.food_kg = 3.6
-  text = report_on(plan)
-  expect text.starts_with("FAIL: the plan breaks camp policy in 3 of 13 scenarios.")
-  expect lines_under("Missing", text) == ["food: 2 kg more, not on Red or its sled", weight_line]
-
-  plan.snowmobiles[1].sled.food_kg = 5.6
-  expect report_on(plan).starts_with("PASS: ")
-  plan.snowmobiles[1].sled.food_kg = 5.599
-  expect report_on(plan).starts_with("FAIL: ")
-}
-
-test "three things for a shelter are asked for before one seat" {
-  var plan = radar_trip()
-  plan.snowmobiles[1].sled = Sled { ..plan.snowmobiles[1].sled, berths: 0, stoves: 0, food_kg: 0 }
-  text = report_on(plan)
-  expect text.starts_with("FAIL: the plan breaks camp policy in 6 of 13 scenarios.")
-  expect lines_under("Missing", text) == [
-    "berths: 3 more, not on Red or its sled",
-    "stoves: 1 more, not on Red or its sled",
-    "food: 5.6 kg more, not on Red or its sled",
-    "food: 1 kg more",
-    weight_line,
-  ]
-}
-
-test "a return that has its seats can still be the nearest way out" {
-  var plan = radar_trip()
-  edit blue = plan.snowmobiles[1]
-  blue.seats = 3
-  blue.tank_litres = 15
-  blue.sled = Sled { ..blue.sled, berths: 0, stoves: 0 }
-  text = report_on(plan)
-  expect text.starts_with("FAIL: the plan breaks camp policy in 2 of 13 scenarios.")
-  expect lines_under("Missing", text)
-    == ["fuel: 5 L more in cans, not on Red or its sled", weight_line]
-}
-
-test "missing fuel is asked for in cans" {
-  var plan = radar_trip()
-  plan.snowmobiles[0].tank_litres = 5
-  text = report_on(plan)
-  expect lines_under("Weakest point", text)[1].ends_with("fuel (has 65 L, needs 66 L)")
-  expect lines_under("Missing", text) == ["fuel: 1 L more in cans", weight_line]
-
-  plan.snowmobiles[1].sled.fuel_litres = 11
-  expect report_on(plan).starts_with("PASS: ")
-}
-
-test "the cans come before where they can't go, and filling a tank may take less" {
-  var plan = radar_trip()
-  edit red = plan.snowmobiles[0]
-  red.tank_litres = 10
-  red.sled = Sled { ..red.sled, fuel_litres: 40, food_kg: 14, stove_litres: 4 }
-  edit blue = plan.snowmobiles[1]
-  blue.seats = 3
-  blue.tank_litres = 29
-  blue.sled = Sled { loaded_kg: 0 }
-  text = report_on(plan)
-  expect text.starts_with("FAIL: the plan breaks camp policy in 2 of 13 scenarios.")
-  expect lines_under("Missing", text)
-    == ["fuel: 21 L more in cans, not on Red or its sled", weight_line]
-
-  plan.snowmobiles[1].tank_litres = 30
-  expect report_on(plan).starts_with("PASS: ")
-}
-
-test "stove fuel isn't asked for in cans" {
-  var plan = radar_trip()
-  plan.snowmobiles[1].sled.stove_litres = 1.5
-  expect lines_under("Missing", report_on(plan))
-    == ["stove fuel: 0.25 L more, not on Red or its sled", weight_line]
-}
-
-test "seats are asked for when the ordinary trip is short of them" {
-  var plan = radar_trip()
-  for edit snowmobile in plan.snowmobiles { snowmobile.seats = 1 }
-  text = report_on(plan)
-  expect text.starts_with("FAIL: the plan breaks camp policy in 1 of 13 scenarios.")
-  expect text.contains("Failed scenarios:\n  Ordinary trip: FAILS\n")
-  expect lines_under("Missing", text) == ["seats: 1 more"]
-}
-
-test "shelter is asked for even with a lone snowmobile" {
-  var plan = radar_trip()
-  plan.snowmobiles.truncate(1)
-  plan.snowmobiles[0].sled = Sled { ..plan.snowmobiles[0].sled, food_kg: 9, stove_litres: 3 }
-  text = report_on(plan)
-  expect text.starts_with("FAIL: the plan breaks camp policy in 3 of 10 scenarios.")
-  expect lines_under("Missing", text) == [
-    "berths: 3 more, not on Red or its sled",
-    "stoves: 1 more, not on Red or its sled",
-    "food: 5.6 kg more, not on Red or its sled",
-    "stove fuel: 1.75 L more, not on Red or its sled",
-    weight_line,
-  ]
-  expect text.contains(
-    "That won't be enough. Review the plan again once it has:\n  a second snowmobile"
-  )
+    """
 }
 
 test "every kind of shortage is given in its own words and unit" {
@@ -262,37 +145,66 @@ test "every kind of shortage is given in its own words and unit" {
     """
 }
 
-test "every hazard is given in its own words" {
+test "a report with every section has them in order" {
+  var plan = back_by("17:30")
+  plan.people.truncate(2)
+  plan.snowmobiles.truncate(1)
+  plan.route[1].skills["crevasse rescue"] = 3
+  found = Departures(review_of(plan), 2)
+  expect render_with_departures(found, lists_all: true).starts_with("""
+    FAIL: the plan breaks camp policy in 5 of 10 scenarios.
+    Leaves 2027-05-14 10:00 UTC, due back 2027-05-14 18:00 UTC.
+
+    Departures that pass:
+      None, though the forecasts allow some.
+
+    Weakest point:
+      Ordinary trip: FAILS
+        travel as planned: no; due back 30 minutes late
+
+    Missing:
+      people trained in crevasse rescue: 2 more
+      berths: 2 more, not on Red or its sled
+      stoves: 1 more, not on Red or its sled
+      food: 3.734 kg more, not on Red or its sled
+      stove fuel: 1.167 L more, not on Red or its sled
+      That adds weight. Review the plan again with each sled's new loaded_kg.
+
+    That won't be enough. Review the plan again once it has:
+      a second snowmobile, which will need a driver and fuel
+      more people to drive or to train, who will need seats, berths and supplies
+      the party due back by 2027-05-14 17:30 UTC
+
+    All scenarios:
+
+    """)
+}
+
+test "back_by changes only the ordinary trip, and only if it's late" (
+  seed: u64,
+  to_spare: Duration,
+) {
+  var case = Case(seed)
+  case.plan.back_by = none
+  unlimited = case.review()
+  case.plan.back_by = unlimited.trip.schedule.last_stage().window.until + to_spare
+  limited = case.review()
+  if to_spare >= 0s {
+    expect render(limited, lists_all: true) == render(unlimited, lists_all: true)
+  } else {
+    expect lines_under("Weakest point", render(limited))[0] == "Ordinary trip: FAILS"
+    expect limited.findings[1..] == unlimited.findings[1..]
+    expect lines_under("Missing", render(limited)) == lines_under("Missing", render(unlimited))
+  }
+}
+
+test "a name can't forge a line" {
   var plan = radar_trip()
-  edit late = plan.route[0].forecast else panic("each leg of the sample has a forecast")
-  late = Forecast { ..late, issued: at("09:00"), wind_m_s: 13, temperature_c: -36 }
-  edit stale = plan.route[1].forecast else panic("each leg of the sample has a forecast")
-  stale = Forecast {
-    ..stale,
-    issued: at("10:00") - 13h,
-    valid_until: at("13:00"),
-    visibility_km: 0,
-  }
-
-  text = report_on(plan)
-  expect text.contains("no; leg 1: the forecast is dated in the future, too much wind, too cold\n")
-  expect text.contains(
-    "no; leg 2: the forecast is too old, the forecast doesn't cover the time on the leg, too little visibility\n"
-  )
+  plan.snowmobiles[0].name = "Red\nFAIL"
+  expect not report_on(plan).contains("\nFAIL")
 }
 
-test "a report gives each scenario's own verdict, reserve days and ways out" (seed: u64) {
-  review = Case(seed).review()
-  var lines = lines_under("All scenarios", render(review, lists_all: true)).reversed()
-  for finding in review.findings {
-    heading = lines.pop() else panic("a scenario is left out")
-    expect heading.contains(if finding.passes() { ": passes" } else { ": FAILS" })
-    expect heading.cut_text("supplies for ").1?.cut(' ').0.to_int() == finding.reserve_days
-    for response in finding.responses { expect lines.pop()?.ends_with(": yes") == response.works() }
-  }
-
-  expect lines.is_empty()
-}
+// The verdict and the times.
 
 test "a late departure is pointed out" {
   expect render(review_of(radar_trip(), at("10:30"))).lines()[1]
@@ -314,72 +226,16 @@ test "a stop at camp puts off the next leg" {
   ]
 }
 
-test "what's least to spare is on the best way out, and not on one that fails" {
-  var plan = radar_trip()
-  plan.snowmobiles[1].seats = 3
-  plan.snowmobiles[1].sled.fuel_litres = 3
-  plan.snowmobiles[1].sled.food_kg = 5
-  expect report_on(plan).ends_with("""
-        go on to camp: yes
-        shelter: no; food (has 5 kg, needs 5.35 kg)
-        least to spare: fuel (has 33 L, needs 30 L), 110% of the need
-
-    """)
+test "seconds aren't printed, though they can make a plan late" {
+  text = render(review_of(back_by("18:00"), at("10:00") + 20s))
+  expect text.lines()[..2] == [
+    "FAIL: the plan breaks camp policy in 1 of 13 scenarios.",
+    "Leaves 2027-05-14 10:00 UTC (later than planned), due back 2027-05-14 18:00 UTC.",
+  ]
+  expect text.ends_with("travel as planned: no; due back 1 minute late\n")
 }
 
-test "a name can't forge a line" {
-  var plan = radar_trip()
-  plan.snowmobiles[0].name = "Red\nFAIL"
-  expect not report_on(plan).contains("\nFAIL")
-}
-
-// Whether the ordinary trip on leg 2 is all that fails with these forecasts, for just these
-// reasons.
-fn closes_leg_2(forecasts: [Forecast], reasons: Str) -> Bool {
-  text = report_on(radar_trip_with(forecasts))
-  text.starts_with("FAIL: the plan breaks camp policy in 1 of 13 scenarios.\n")
-    and text.ends_with("\n    travel as planned: no; leg 2: {reasons}\n")
-}
-
-test "periods may meet, and an evening gale only stops a return that would be in it" {
-  var periods = [windy("15:30", "24:00"), calm("06:00", "13:00"), calm("13:00", "15:30")]
-  text = render(review_of(radar_trip_with(periods)), lists_all: true)
-  expect text.starts_with("PASS: ")
-  (_, some(loss)) = text.cut_text("Loss of Blue on leg 2") else panic("the loss isn't listed")
-  expect loss.lines()[1..3] == ["    turn back: no; leg 2: too much wind", "    go on to camp: yes"]
-
-  periods[2].valid_from += 1s
-  expect closes_leg_2(periods, "the forecast doesn't cover the time on the leg")
-}
-
-test "the forecast that was issued last rules, for better or worse" {
-  gale = windy("06:00", "24:00")
-  updated = radar_trip_with([gale, calm("12:00", "15:30", issued: "07:00")])
-  expect report_on(updated).starts_with("PASS: ")
-  expect closes_leg_2([gale, calm("12:00", "15:30", each("06:00", "05:00"))], "too much wind")
-  expect closes_leg_2(
-    [gale, calm("12:00", "15:30", issued: "08:01")],
-    "the forecast is dated in the future",
-  )
-  expect closes_leg_2([calm("06:00", "24:00"), windy("14:00", "14:10", "07:00")], "too much wind")
-}
-
-test "a closed leg names the hazards of the forecasts that rule, or of them all if none does" {
-  stale = Forecast { ..calm("06:00", "13:00"), issued: at("21:59") - 24h, temperature_c: -36 }
-  fog = Forecast { ..calm("16:00", "24:00"), visibility_km: 0.5 }
-  hole = "the forecast doesn't cover the time on the leg"
-  expect closes_leg_2(
-    [stale, windy("14:00", "15:00"), windy("15:00", "16:00"), fog],
-    "the forecast is too old, {hole}, too much wind, too cold",
-  )
-  expect closes_leg_2(
-    [windy("06:00", "12:00"), fog],
-    "{hole}, too much wind, too little visibility",
-  )
-  expect closes_leg_2([], "no forecast")
-}
-
-fn report_for_a_day(plan: Plan) -> Text { render_with_departures(Departures(review_of(plan), 24)) }
+// The departures that pass.
 
 test "each window says what fails a minute later" {
   expect report_for_a_day(afternoon_gale()).starts_with("""
@@ -439,23 +295,203 @@ test "a search leaves the rest of the report as it was" (seed: u64, lists_all: B
   expect "{head}{rest.cut_text("\n\n").1 else ""}" == render(review, lists_all)
 }
 
-test "a plan that's only late has nothing missing" {
-  expect report_on(back_by("17:30")) == """
-    FAIL: the plan breaks camp policy in 1 of 13 scenarios.
-    Leaves 2027-05-14 10:00 UTC, due back 2027-05-14 18:00 UTC.
+// The weakest point.
 
-    Weakest point:
-      Ordinary trip: FAILS
-        travel as planned: no; due back 30 minutes late
+test "what's least to spare is on the best way out, and not on one that fails" {
+  var plan = radar_trip()
+  plan.snowmobiles[1].seats = 3
+  plan.snowmobiles[1].sled.fuel_litres = 3
+  plan.snowmobiles[1].sled.food_kg = 5
+  expect report_on(plan).ends_with("""
+        go on to camp: yes
+        shelter: no; food (has 5 kg, needs 5.35 kg)
+        least to spare: fuel (has 33 L, needs 30 L), 110% of the need
 
-    Review the plan again once it has:
-      the party due back by 2027-05-14 17:30 UTC
+    """)
+}
+
+test "a late trip is the weakest point, though a loss would leave the party with nothing" {
+  var plan = back_by("17:30")
+  plan.snowmobiles.truncate(1)
+  (now, minutes) = each(("08:00", 30), ("10:45", 75))
+  text = render(review_of(plan, at(now)))
+  expect text.starts_with("FAIL: the plan breaks camp policy in 7 of 10 scenarios.")
+  expect lines_under("Weakest point", text)
+    == ["Ordinary trip: FAILS", "  travel as planned: no; due back {minutes} minutes late"]
+}
+
+// What's missing.
+
+test "seats are asked for when the ordinary trip is short of them" {
+  var plan = radar_trip()
+  for edit snowmobile in plan.snowmobiles { snowmobile.seats = 1 }
+  text = report_on(plan)
+  expect text.starts_with("FAIL: the plan breaks camp policy in 1 of 13 scenarios.")
+  expect text.contains("Failed scenarios:\n  Ordinary trip: FAILS\n")
+  expect lines_under("Missing", text) == ["seats: 1 more"]
+}
+
+test "a berth is asked for, though a seat would get the party home" {
+  var plan = radar_trip()
+  plan.snowmobiles[1].sled.berths = 2
+  text = report_on(plan)
+  expect text.starts_with("FAIL: the plan breaks camp policy in 3 of 13 scenarios.")
+  expect lines_under("Missing", text) == ["berths: 1 more, not on Red or its sled", weight_line]
+  expect lines_under("Failed scenarios", text).filter(line => line.contains("turn back")) == [
+    "  turn back: no; seats (has 2, needs 3)",
+    "  turn back: no; seats (has 2, needs 3)",
+    "  turn back: no; seats (has 2, needs 3); fuel (has 40 L, needs 55 L)",
+  ]
+}
+
+test "three things for a shelter are asked for before one seat" {
+  var plan = radar_trip()
+  plan.snowmobiles[1].sled = Sled { ..plan.snowmobiles[1].sled, berths: 0, stoves: 0, food_kg: 0 }
+  text = report_on(plan)
+  expect text.starts_with("FAIL: the plan breaks camp policy in 6 of 13 scenarios.")
+  expect lines_under("Missing", text) == [
+    "berths: 3 more, not on Red or its sled",
+    "stoves: 1 more, not on Red or its sled",
+    "food: 5.6 kg more, not on Red or its sled",
+    "food: 1 kg more",
+    weight_line,
+  ]
+}
+
+test "a return that has its seats can still be the nearest way out" {
+  var plan = radar_trip()
+  edit blue = plan.snowmobiles[1]
+  blue.seats = 3
+  blue.tank_litres = 15
+  blue.sled = Sled { ..blue.sled, berths: 0, stoves: 0 }
+  text = report_on(plan)
+  expect text.starts_with("FAIL: the plan breaks camp policy in 2 of 13 scenarios.")
+  expect lines_under("Missing", text)
+    == ["fuel: 5 L more in cans, not on Red or its sled", weight_line]
+}
+
+test "shelter is asked for even with a lone snowmobile" {
+  var plan = radar_trip()
+  plan.snowmobiles.truncate(1)
+  plan.snowmobiles[0].sled = Sled { ..plan.snowmobiles[0].sled, food_kg: 9, stove_litres: 3 }
+  text = report_on(plan)
+  expect text.starts_with("FAIL: the plan breaks camp policy in 3 of 10 scenarios.")
+  expect lines_under("Missing", text) == [
+    "berths: 3 more, not on Red or its sled",
+    "stoves: 1 more, not on Red or its sled",
+    "food: 5.6 kg more, not on Red or its sled",
+    "stove fuel: 1.75 L more, not on Red or its sled",
+    weight_line,
+  ]
+  expect text.contains(
+    "That won't be enough. Review the plan again once it has:\n  a second snowmobile"
+  )
+}
+
+test "the food that's asked for is just enough without another seat" {
+  var plan = radar_trip()
+  plan.snowmobiles[1].sled.food_kg = 3.6
+  text = report_on(plan)
+  expect text.starts_with("FAIL: the plan breaks camp policy in 3 of 13 scenarios.")
+  expect lines_under("Missing", text) == ["food: 2 kg more, not on Red or its sled", weight_line]
+
+  plan.snowmobiles[1].sled.food_kg = 5.6
+  expect report_on(plan).starts_with("PASS: ")
+  plan.snowmobiles[1].sled.food_kg = 5.599
+  expect report_on(plan).starts_with("FAIL: ")
+}
+
+test "missing fuel is asked for in cans" {
+  var plan = radar_trip()
+  plan.snowmobiles[0].tank_litres = 5
+  text = report_on(plan)
+  expect lines_under("Weakest point", text)[1].ends_with("fuel (has 65 L, needs 66 L)")
+  expect lines_under("Missing", text) == ["fuel: 1 L more in cans", weight_line]
+
+  plan.snowmobiles[1].sled.fuel_litres = 11
+  expect report_on(plan).starts_with("PASS: ")
+}
+
+test "the cans come before where they can't go, and filling a tank may take less" {
+  var plan = radar_trip()
+  edit red = plan.snowmobiles[0]
+  red.tank_litres = 10
+  red.sled = Sled { ..red.sled, fuel_litres: 40, food_kg: 14, stove_litres: 4 }
+  edit blue = plan.snowmobiles[1]
+  blue.seats = 3
+  blue.tank_litres = 29
+  blue.sled = Sled { loaded_kg: 0 }
+  text = report_on(plan)
+  expect text.starts_with("FAIL: the plan breaks camp policy in 2 of 13 scenarios.")
+  expect lines_under("Missing", text)
+    == ["fuel: 21 L more in cans, not on Red or its sled", weight_line]
+
+  plan.snowmobiles[1].tank_litres = 30
+  expect report_on(plan).starts_with("PASS: ")
+}
+
+test "stove fuel isn't asked for in cans" {
+  var plan = radar_trip()
+  plan.snowmobiles[1].sled.stove_litres = 1.5
+  expect lines_under("Missing", report_on(plan))
+    == ["stove fuel: 0.25 L more, not on Red or its sled", weight_line]
+}
+
+test "the drivers' training is listed twice if the policy also asks for it as a skill" {
+  var policy = camp_policy(), plan = radar_trip()
+  policy.party_skills["snowmobile"] = 2
+  plan.people[1].training.retain(course => course.skill != "snowmobile")
+  text = render(Review(policy, plan, at("08:00")))
+  expect text.starts_with("FAIL: the plan breaks camp policy in 1 of 13 scenarios.")
+  expect lines_under("Missing", text) == ["drivers: 1 more", "people trained in snowmobile: 1 more"]
+}
+
+test "a sled's fuel can be too heavy to tow, though its loaded_kg isn't" {
+  var plan = radar_trip()
+  plan.snowmobiles[0].sled.fuel_litres = 420
+  text = report_on(plan)
+  expect text.starts_with("FAIL: the plan breaks camp policy in 1 of 13 scenarios.")
+  expect text.ends_with("no; towing capacity of Red (has 300 kg, needs 302 kg)\n")
+  expect lines_under("Missing", text) == ["towing capacity of Red: 2 kg more"]
+
+  plan.snowmobiles[0].sled.fuel_litres = 417
+  expect report_on(plan).starts_with("PASS: ")
+}
+
+test "a list of what's missing says that it may overload a sled" {
+  var plan = radar_trip()
+  plan.snowmobiles[1].sled.loaded_kg = 250  // That's all that Blue can tow.
+  plan.snowmobiles[1].sled.food_kg = 5.5
+  expect report_on(plan).contains("""
+    Missing:
+      food: 0.1 kg more, not on Red or its sled
+      That adds weight. Review the plan again with each sled's new loaded_kg.
+
+    """)
+}
+
+// Why that won't be enough.
+
+test "a list of what's missing says when it won't be enough" {
+  var plan = radar_trip()
+  plan.snowmobiles.truncate(1)
+  plan.people.truncate(1)
+  expect report_on(plan).contains("""
+    Missing:
+      people trained in first aid: 1 more
+      people trained in crevasse rescue: 1 more
+      berths: 1 more, not on Red or its sled
+      stoves: 1 more, not on Red or its sled
+      food: 1.867 kg more, not on Red or its sled
+      stove fuel: 0.584 L more, not on Red or its sled
+      That adds weight. Review the plan again with each sled's new loaded_kg.
+
+    That won't be enough. Review the plan again once it has:
+      a second snowmobile, which will need a driver and fuel
+      more people to drive or to train, who will need seats, berths and supplies
 
     Failed scenarios:
-      Ordinary trip: FAILS
-        travel as planned: no; due back 30 minutes late
-
-    """
+    """)
 }
 
 test "a late plan's list says that it won't be enough" {
@@ -491,73 +527,19 @@ test "being back in time is the last thing that a plan is said to need" {
   ]
 }
 
-test "the minutes late are rounded up, even from a back_by that's before the departure" {
-  (late, words) = each(
-    (1us, "1 minute"),
-    (1s, "1 minute"),
-    (1m, "1 minute"),
-    (61s, "2 minutes"),
-    (24h, "1440 minutes"),
-  )
-  expect report_on(Plan { ..radar_trip(), back_by: at("18:00") - late })
-    .ends_with("travel as planned: no; due back {words} late\n")
-}
+// Each scenario, and the reasons on its lines.
 
-test "a late trip is the weakest point, though a loss would leave the party with nothing" {
-  var plan = back_by("17:30")
-  plan.snowmobiles.truncate(1)
-  (now, minutes) = each(("08:00", 30), ("10:45", 75))
-  text = render(review_of(plan, at(now)))
-  expect text.starts_with("FAIL: the plan breaks camp policy in 7 of 10 scenarios.")
-  expect lines_under("Weakest point", text)
-    == ["Ordinary trip: FAILS", "  travel as planned: no; due back {minutes} minutes late"]
-}
-
-test "being late comes after the other reasons on its line" {
-  expect lines_under("Departures that pass", report_for_a_day(back_by("23:59"))) == [
-    "2027-05-14 08:00 UTC to 2027-05-14 15:59 UTC. A minute later:",
-    "  Ordinary trip: FAILS",
-    "    travel as planned: no; people trained in first aid (has 1, needs 2); due back 1 minute late",
-  ]
-}
-
-test "back_by changes only the ordinary trip, and only if it's late" (
-  seed: u64,
-  to_spare: Duration,
-) {
-  var case = Case(seed)
-  case.plan.back_by = none
-  unlimited = case.review()
-  case.plan.back_by = unlimited.trip.schedule.last_stage().window.until + to_spare
-  limited = case.review()
-  if to_spare >= 0s {
-    expect render(limited, lists_all: true) == render(unlimited, lists_all: true)
-  } else {
-    expect lines_under("Weakest point", render(limited))[0] == "Ordinary trip: FAILS"
-    expect limited.findings[1..] == unlimited.findings[1..]
-    expect lines_under("Missing", render(limited)) == lines_under("Missing", render(unlimited))
+test "a report gives each scenario's own verdict, reserve days and ways out" (seed: u64) {
+  review = Case(seed).review()
+  var lines = lines_under("All scenarios", render(review, lists_all: true)).reversed()
+  for finding in review.findings {
+    heading = lines.pop() else panic("a scenario is left out")
+    expect heading.contains(if finding.passes() { ": passes" } else { ": FAILS" })
+    expect heading.cut_text("supplies for ").1?.cut(' ').0.to_int() == finding.reserve_days
+    for response in finding.responses { expect lines.pop()?.ends_with(": yes") == response.works() }
   }
-}
 
-test "a sled's fuel can be too heavy to tow, though its loaded_kg isn't" {
-  var plan = radar_trip()
-  plan.snowmobiles[0].sled.fuel_litres = 420
-  text = report_on(plan)
-  expect text.starts_with("FAIL: the plan breaks camp policy in 1 of 13 scenarios.")
-  expect text.ends_with("no; towing capacity of Red (has 300 kg, needs 302 kg)\n")
-  expect lines_under("Missing", text) == ["towing capacity of Red: 2 kg more"]
-
-  plan.snowmobiles[0].sled.fuel_litres = 417
-  expect report_on(plan).starts_with("PASS: ")
-}
-
-test "the drivers' training is listed twice if the policy also asks for it as a skill" {
-  var policy = camp_policy(), plan = radar_trip()
-  policy.party_skills["snowmobile"] = 2
-  plan.people[1].training.retain(course => course.skill != "snowmobile")
-  text = render(Review(policy, plan, at("08:00")))
-  expect text.starts_with("FAIL: the plan breaks camp policy in 1 of 13 scenarios.")
-  expect lines_under("Missing", text) == ["drivers: 1 more", "people trained in snowmobile: 1 more"]
+  expect lines.is_empty()
 }
 
 test "a leg's skills fail the ordinary trip, but not a return that crosses it" {
@@ -570,46 +552,79 @@ test "a leg's skills fail the ordinary trip, but not a return that crosses it" {
   expect text.cut_text("Loss of Blue on leg 1").1?.lines()[2] == "    go on to camp: yes"
 }
 
-test "seconds aren't printed, though they can make a plan late" {
-  text = render(review_of(back_by("18:00"), at("10:00") + 20s))
-  expect text.lines()[..2] == [
-    "FAIL: the plan breaks camp policy in 1 of 13 scenarios.",
-    "Leaves 2027-05-14 10:00 UTC (later than planned), due back 2027-05-14 18:00 UTC.",
-  ]
-  expect text.ends_with("travel as planned: no; due back 1 minute late\n")
+test "every hazard is given in its own words" {
+  var plan = radar_trip()
+  edit late = plan.route[0].forecast else panic("each leg of the sample has a forecast")
+  late = Forecast { ..late, issued: at("09:00"), wind_m_s: 13, temperature_c: -36 }
+  edit stale = plan.route[1].forecast else panic("each leg of the sample has a forecast")
+  stale = Forecast {
+    ..stale,
+    issued: at("10:00") - 13h,
+    valid_until: at("13:00"),
+    visibility_km: 0,
+  }
+
+  text = report_on(plan)
+  expect text.contains("no; leg 1: the forecast is dated in the future, too much wind, too cold\n")
+  expect text.contains(
+    "no; leg 2: the forecast is too old, the forecast doesn't cover the time on the leg, too little visibility\n"
+  )
 }
 
-test "a report with every section has them in order" {
-  var plan = back_by("17:30")
-  plan.people.truncate(2)
-  plan.snowmobiles.truncate(1)
-  plan.route[1].skills["crevasse rescue"] = 3
-  found = Departures(review_of(plan), 2)
-  expect render_with_departures(found, lists_all: true).starts_with("""
-    FAIL: the plan breaks camp policy in 5 of 10 scenarios.
-    Leaves 2027-05-14 10:00 UTC, due back 2027-05-14 18:00 UTC.
+test "periods may meet, and an evening gale only stops a return that would be in it" {
+  var periods = [windy("15:30", "24:00"), calm("06:00", "13:00"), calm("13:00", "15:30")]
+  text = render(review_of(radar_trip_with(periods)), lists_all: true)
+  expect text.starts_with("PASS: ")
+  (_, some(loss)) = text.cut_text("Loss of Blue on leg 2") else panic("the loss isn't listed")
+  expect loss.lines()[1..3] == ["    turn back: no; leg 2: too much wind", "    go on to camp: yes"]
 
-    Departures that pass:
-      None, though the forecasts allow some.
+  periods[2].valid_from += 1s
+  expect closes_leg_2(periods, "the forecast doesn't cover the time on the leg")
+}
 
-    Weakest point:
-      Ordinary trip: FAILS
-        travel as planned: no; due back 30 minutes late
+test "the forecast that was issued last rules, for better or worse" {
+  gale = windy("06:00", "24:00")
+  updated = radar_trip_with([gale, calm("12:00", "15:30", issued: "07:00")])
+  expect report_on(updated).starts_with("PASS: ")
+  expect closes_leg_2([gale, calm("12:00", "15:30", each("06:00", "05:00"))], "too much wind")
+  expect closes_leg_2(
+    [gale, calm("12:00", "15:30", issued: "08:01")],
+    "the forecast is dated in the future",
+  )
+  expect closes_leg_2([calm("06:00", "24:00"), windy("14:00", "14:10", "07:00")], "too much wind")
+}
 
-    Missing:
-      people trained in crevasse rescue: 2 more
-      berths: 2 more, not on Red or its sled
-      stoves: 1 more, not on Red or its sled
-      food: 3.734 kg more, not on Red or its sled
-      stove fuel: 1.167 L more, not on Red or its sled
-      That adds weight. Review the plan again with each sled's new loaded_kg.
+test "a closed leg names the hazards of the forecasts that rule, or of them all if none does" {
+  stale = Forecast { ..calm("06:00", "13:00"), issued: at("21:59") - 24h, temperature_c: -36 }
+  fog = Forecast { ..calm("16:00", "24:00"), visibility_km: 0.5 }
+  hole = "the forecast doesn't cover the time on the leg"
+  expect closes_leg_2(
+    [stale, windy("14:00", "15:00"), windy("15:00", "16:00"), fog],
+    "the forecast is too old, {hole}, too much wind, too cold",
+  )
+  expect closes_leg_2(
+    [windy("06:00", "12:00"), fog],
+    "{hole}, too much wind, too little visibility",
+  )
+  expect closes_leg_2([], "no forecast")
+}
 
-    That won't be enough. Review the plan again once it has:
-      a second snowmobile, which will need a driver and fuel
-      more people to drive or to train, who will need seats, berths and supplies
-      the party due back by 2027-05-14 17:30 UTC
+test "the minutes late are rounded up, even from a back_by that's before the departure" {
+  (late, words) = each(
+    (1us, "1 minute"),
+    (1s, "1 minute"),
+    (1m, "1 minute"),
+    (61s, "2 minutes"),
+    (24h, "1440 minutes"),
+  )
+  expect report_on(Plan { ..radar_trip(), back_by: at("18:00") - late })
+    .ends_with("travel as planned: no; due back {words} late\n")
+}
 
-    All scenarios:
-
-    """)
+test "being late comes after the other reasons on its line" {
+  expect lines_under("Departures that pass", report_for_a_day(back_by("23:59"))) == [
+    "2027-05-14 08:00 UTC to 2027-05-14 15:59 UTC. A minute later:",
+    "  Ordinary trip: FAILS",
+    "    travel as planned: no; people trained in first aid (has 1, needs 2); due back 1 minute late",
+  ]
 }
