@@ -1,0 +1,77 @@
+// Follows the fuel through the tanks and cans of generated trips, to test what a review says of it.
+import ./generated { Case }
+import ./model/facts { Model, metres_for }
+import ./units { Quantity, Thousandths }
+
+// Takes out up to `millilitres`, and returns how many are still to be taken.
+fn drain(edit litres: Quantity, millilitres: Int) -> Int {
+  taken = min(litres.units, millilitres)
+  litres -= Thousandths.units(taken)
+  millilitres - taken
+}
+
+test "the fuel that a party has to spare is what any one snowmobile could do without" (seed: u64) {
+  case = Case(seed)
+  fuel = case.review().trip.examine(:whole_trip).responses[0].amounts[2]
+  if not fuel.is_enough() { return }
+
+  // Empties the cans first, and then the tank of snowmobile `n`.
+  for extra in [0, 1] {
+    var all_get_home = true
+    for n in 0..case.plan.snowmobiles.size {
+      var drained = copy case, left = fuel.have - fuel.need + extra
+      for edit each in drained.plan.snowmobiles { left = drain(edit each.sled.fuel_litres, left) }
+      left = drain(edit drained.plan.snowmobiles[n].tank_litres, left)
+      if not drained.review().findings[0].responses[0].amounts[2].is_enough() {
+        all_get_home = false
+      }
+    }
+
+    expect all_get_home == (extra == 0)
+  }
+}
+
+// Follows the fuel up to a loss after `so_far` metres, and then on until `metres` have been driven.
+fn Case.runs_dry(self, lost: Int, so_far: Int, metres: Int, opens_lost_cans_first: Bool) -> Bool {
+  var poured = 0, still_to_pour = 0, empties_a_tank = false
+  for n, each in @plan.snowmobiles {
+    rate = each.litres_per_100_km.units
+    by_loss = max((so_far * rate).ceil_div(1000) - each.tank_litres.units, 0)
+    by_end = max((metres * rate).ceil_div(1000) - each.tank_litres.units, 0)
+    poured += by_loss
+    if n == lost { continue }
+    still_to_pour += by_end - by_loss
+    if by_end > 0 { empties_a_tank = true }
+  }
+
+  if opens_lost_cans_first {
+    poured -= min(poured, @plan.snowmobiles[lost].sled.fuel_litres.units)
+  }
+
+  cans = Model(self).sleds_without(lost).sum(sled => sled.fuel_litres.units)
+  if poured > cans { empties_a_tank } else { still_to_pour > cans - poured }
+}
+
+fn Case.lacks_fuel_just_when_it_could_run_dry(self) -> Bool {
+  for finding in @review().findings {
+    :loss(leg, lost) = finding.scenario else continue
+    so_far = metres_for(@plan.route[..leg + 1])
+    for n, to_camp in Model(self).metres_to_camp(leg) {
+      metres = to_camp + @policy.reserves.range_km.units
+      lacks_fuel = finding.responses[n].shortages().any(amount => amount.resource is :fuel)
+      could_run_dry = [true, false].any(lost_first => @runs_dry(lost, so_far, metres, lost_first))
+      if lacks_fuel != could_run_dry { return false }
+    }
+  }
+
+  true
+}
+
+test "a return lacks fuel just when it could run dry, whichever cans were opened" (seed: u64) {
+  expect Case(seed).lacks_fuel_just_when_it_could_run_dry()
+}
+
+test "that holds with empty cans, and less than a millilitre still to burn" {
+  expect Case(2804634271272843106).lacks_fuel_just_when_it_could_run_dry()
+  expect Case(9815588763003474057).lacks_fuel_just_when_it_could_run_dry()
+}
