@@ -1,7 +1,17 @@
 // Follows the fuel through the tanks and cans of generated trips, to test what a review says of it.
+import ./amount { Amount }
+import ./finding { Action, Finding }
 import ./generated { Case }
 import ./model/facts { Model, metres_for }
 import ./units { Quantity, Thousandths }
+
+// The fuel that the party has and needs, if it takes this way out.
+fn Finding.fuel_to(self, action: Action) -> Amount {
+  response = @responses.first_where(each => each.action == action) else panic("no such way out")
+  response.amounts.first_where(amount => amount.resource is :fuel) else panic("it takes no fuel")
+}
+
+fn Case.fuel_for_the_trip(self) -> Amount { @review().trip.examine(:whole_trip).fuel_to(:travel) }
 
 // Takes out up to `millilitres`, and returns how many are still to be taken.
 fn drain(edit litres: Quantity, millilitres: Int) -> Int {
@@ -12,7 +22,7 @@ fn drain(edit litres: Quantity, millilitres: Int) -> Int {
 
 test "the fuel that a party has to spare is what any one snowmobile could do without" (seed: u64) {
   case = Case(seed)
-  fuel = case.review().trip.examine(:whole_trip).responses[0].amounts[2]
+  fuel = case.fuel_for_the_trip()
   if not fuel.is_enough() { return }
 
   // Empties the cans first, and then the tank of snowmobile `n`.
@@ -22,9 +32,7 @@ test "the fuel that a party has to spare is what any one snowmobile could do wit
       var drained = copy case, left = fuel.have - fuel.need + extra
       for edit each in drained.plan.snowmobiles { left = drain(edit each.sled.fuel_litres, left) }
       left = drain(edit drained.plan.snowmobiles[n].tank_litres, left)
-      if not drained.review().findings[0].responses[0].amounts[2].is_enough() {
-        all_get_home = false
-      }
+      if not drained.fuel_for_the_trip().is_enough() { all_get_home = false }
     }
 
     expect all_get_home == (extra == 0)
@@ -53,12 +61,17 @@ fn Case.runs_dry(self, lost: Int, so_far: Int, metres: Int, opens_lost_cans_firs
 }
 
 fn Case.lacks_fuel_just_when_it_could_run_dry(self) -> Bool {
+  model = Model(self)
   for finding in @review().findings {
     :loss(leg, lost) = finding.scenario else continue
     so_far = metres_for(@plan.route[..leg + 1])
-    for n, to_camp in Model(self).metres_to_camp(leg) {
+    returns = [
+      (Action.turn_back, model.metres_turning_back(leg)),
+      (Action.go_on, model.metres_going_on(leg)),
+    ]
+    for (action, to_camp) in returns {
       metres = to_camp + @policy.reserves.range_km.units
-      lacks_fuel = finding.responses[n].shortages().any(amount => amount.resource is :fuel)
+      lacks_fuel = not finding.fuel_to(action).is_enough()
       could_run_dry = [true, false].any(lost_first => @runs_dry(lost, so_far, metres, lost_first))
       if lacks_fuel != could_run_dry { return false }
     }

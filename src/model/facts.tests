@@ -38,13 +38,13 @@ pub fn Model.way_on(self, leg: Int) -> List<Int> {
   legs
 }
 
-// How far it has driven on reaching camp, by turning back and by going on.
-pub fn Model.metres_to_camp(self, leg: Int) -> [Int; 2] {
-  route = @plan.route
-  [
-    metres_for(route[..leg + 1]) + @way_back(leg).sum(n => route[n].km.units),
-    metres_for(route[..leg]) + @way_on(leg).sum(n => route[n].km.units),
-  ]
+// How far it has driven from the start on reaching camp, if it turns back at the end of this leg.
+pub fn Model.metres_turning_back(self, leg: Int) -> Int {
+  metres_for(@plan.route[..leg + 1]) + @way_back(leg).sum(n => @plan.route[n].km.units)
+}
+
+pub fn Model.metres_going_on(self, leg: Int) -> Int {
+  metres_for(@plan.route[..leg]) + @way_on(leg).sum(n => @plan.route[n].km.units)
 }
 
 pub fn metres_for(legs: [Leg]) -> Int { legs.sum(leg => leg.km.units) }
@@ -121,8 +121,8 @@ pub fn grams_to_tow(sled: Sled) -> Int {
   if tenths > 10 * sled.loaded_kg.units { (tenths + 9) / 10 } else { sled.loaded_kg.units }
 }
 
-pub fn Model.sleds_without(self, lost: Int) -> List<Sled> {
+pub fn Model.sleds_without(self, lost: Int?) -> List<Sled> {
   var sleds = @plan.snowmobiles.map(each => each.sled)
-  if lost >= 0 { _ = sleds.remove(lost) }
+  if lost is some(n) { _ = sleds.remove(n) }
   sleds
 }

@@ -15,7 +15,7 @@ fn Model.skill_figures(self, required: SkillCounts) -> List<Amount> {
 
 // The fuel that's needed is all that's burned, but for the lost snowmobile's own tank. What's to
 // spare is what's left in the cans, and in the emptiest tank if the cans have lasted.
-fn Model.travel_figures(self, metres: Int, lost: Int = -1, lost_after: Int = 0) -> List<Amount> {
+fn Model.travel_figures(self, metres: Int, lost: Int? = none, lost_after: Int = 0) -> List<Amount> {
   var seats = 0, need = 0, cans = 0, needs_cans = false, tanks = List<Int>()
   for n, each in @plan.snowmobiles {
     driven = if n == lost { lost_after } else { metres + @policy.reserves.range_km.units }
@@ -45,7 +45,7 @@ fn Model.travel_figures(self, metres: Int, lost: Int = -1, lost_after: Int = 0) 
   ]
 }
 
-fn Model.sheltering(self, leg: Int, lost: Int, days: Int) -> Response {
+fn Model.sheltering(self, leg: Int, lost: Int?, days: Int) -> Response {
   sleds = @sleds_without(lost)
   person_minutes = @plan.people.size * (@minutes_for(leg + 1) + days * 1440)
   eaten = (person_minutes * @policy.reserves.food_kg_per_person_day.units + 1439) / 1440
@@ -94,19 +94,19 @@ fn Model.responses(self, scenario: Scenario) -> List<Response> {
       done = route[..leg + 1]
       back = Response {
         action: :turn_back,
-        amounts: @travel_figures(@metres_to_camp(leg)[0], lost, metres_for(done)),
+        amounts: @travel_figures(@metres_turning_back(leg), lost, metres_for(done)),
         obstacle: @first_obstacle(@way_back(leg), @minutes_for(done.size), makes_stops: false),
       }
 
       on = Response {
         action: :go_on,
-        amounts: @travel_figures(@metres_to_camp(leg)[1], lost, metres_for(done)),
+        amounts: @travel_figures(@metres_going_on(leg), lost, metres_for(done)),
         obstacle: @first_obstacle(@way_on(leg), @minutes_before(leg), makes_stops: true),
       }
 
       [back, on, @sheltering(leg, lost, @policy.reserves.rescue_days)]
     }
-    :storm(leg) => [@sheltering(leg, -1, @policy.reserves.storm_days)]
+    :storm(leg) => [@sheltering(leg, lost: none, days: @policy.reserves.storm_days)]
   }
 }
 

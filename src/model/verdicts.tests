@@ -12,7 +12,7 @@ fn Model.has_skills(self, required: SkillCounts) -> Bool {
 fn Model.is_open_as_planned(self, leg: Int) -> Bool { @is_open(leg, @minutes_for(leg + 1)) }
 
 // Drives each snowmobile in turn, and pours whole millilitres from the cans when its tank is dry.
-fn Model.gets_home(self, metres: Int, lost: Int = -1, lost_after_metres: Int = 0) -> Bool {
+fn Model.gets_home(self, metres: Int, lost: Int? = none, lost_after_metres: Int = 0) -> Bool {
   var seats = 0, drivers = @trained(@policy.driver_skill), cans = 0, needs_cans = false
   for n, each in @plan.snowmobiles {
     driven = if n == lost { lost_after_metres } else { metres + @policy.reserves.range_km.units }
@@ -52,8 +52,8 @@ type Verdict = (Scenario, List<Bool>, Int?)
 
 fn Model.loss_verdict(self, leg: Int, lost: Int) -> Verdict {
   done = @plan.route[..leg + 1]
-  var turns_back = @gets_home(@metres_to_camp(leg)[0], lost, metres_for(done))
-  var goes_on = @gets_home(@metres_to_camp(leg)[1], lost, metres_for(done))
+  var turns_back = @gets_home(@metres_turning_back(leg), lost, metres_for(done))
+  var goes_on = @gets_home(@metres_going_on(leg), lost, metres_for(done))
   for other in 0..@plan.route.size {
     if @way_on(leg).has(other) and not @is_open_as_planned(other) { goes_on = false }
     if not @way_back(leg).has(other) { continue }
@@ -73,7 +73,7 @@ fn Model.verdicts(self) -> List<Verdict> {
     and @plan.snowmobiles.all(each => grams_to_tow(each.sled) <= each.max_tow_kg.units)
   var ordinary: List<Verdict> = [(:whole_trip, [sets_out], none)]
   var losses = List<Verdict>(), storms = List<Verdict>()
-  sleds = @sleds_without(-1)
+  sleds = @sleds_without(lost: none)
   for n, leg in @plan.route {
     ordinary.push((:leg(n), [@has_skills(leg.skills) and @is_open_as_planned(n)], none))
     for lost in 0..@plan.snowmobiles.size { losses.push(@loss_verdict(n, lost)) }
