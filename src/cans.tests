@@ -3,6 +3,8 @@ import ./amount { Amount }
 import ./finding { Action, Finding }
 import ./generated { Case }
 import ./model/facts { Model, metres_for }
+import ./plan { Leg, Plan }
+import ./samples { at, blue, camp_policy, radar_trip, red }
 import ./units { Quantity, Thousandths }
 
 // The fuel that the party has and needs, if it takes this way out.
@@ -84,7 +86,33 @@ test "a return lacks fuel just when it could run dry, whichever cans were opened
   expect Case(seed).lacks_fuel_just_when_it_could_run_dry()
 }
 
-test "that holds with empty cans, and less than a millilitre still to burn" {
-  expect Case(2804634271272843106).lacks_fuel_just_when_it_could_run_dry()
-  expect Case(9815588763003474057).lacks_fuel_just_when_it_could_run_dry()
+// With no reserve of range, a return burns only what its own way takes.
+fn with_no_reserve(plan: Plan) -> Case {
+  var policy = camp_policy()
+  policy.reserves.range_km = 0
+  Case { policy, plan, now: at("08:00") }
+}
+
+// Blue burns half a millilitre in 2 metres. That's all burned by the loss, once it's rounded up.
+test "that holds with an empty tank, no cans, and less than a millilitre to burn" {
+  var plan = radar_trip()
+  plan.route = [Leg { ..plan.route[2], km: 0.002 }]
+  plan.snowmobiles[blue].tank_litres = 0
+  plan.snowmobiles[blue].sled.fuel_litres = 0
+  case = with_no_reserve(plan)
+  expect case.review().trip.examine(:loss(0, red)).fuel_to(:go_on)
+    == Amount { resource: :fuel, have: 0, need: 1 }
+  expect case.lacks_fuel_just_when_it_could_run_dry()
+}
+
+test "that holds with cans that were emptied on the way, and less than a millilitre still to burn" {
+  var plan = radar_trip()
+  plan.route = [Leg { ..plan.route[0], km: 40.002 }, Leg { ..plan.route[2], km: 0.002 }]
+  for edit snowmobile in plan.snowmobiles { snowmobile.tank_litres = 5 }
+  case = with_no_reserve(plan)
+
+  // By the loss, Red and Blue have taken 7.001 and 5.001 litres, and Blue's cans held only 10.
+  expect case.review().trip.examine(:loss(0, red)).fuel_to(:go_on)
+    == Amount { resource: :fuel, have: 15_000, need: 17_002 }
+  expect case.lacks_fuel_just_when_it_could_run_dry()
 }

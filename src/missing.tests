@@ -1,9 +1,10 @@
 // Adds what a review reports missing to generated plans, and reviews them again.
 import time
 import ./generated { Case }
-import ./plan { Training }
+import ./plan { Snowmobile, Training }
 import ./report
 import ./review { Review }
+import ./samples { at, blue, camp_policy, radar_trip, red }
 import ./units { Thousandths }
 
 // Returns the skill that someone has to learn to supply this resource, if any.
@@ -150,8 +151,20 @@ test "adding what's missing mends all that a gap in the party doesn't explain" (
 }
 
 test "that holds of two people with four snowmobiles, who are nearest to shelter afterward" {
-  case = Case(13779554835926264435)
-  expect (case.plan.people.size, case.plan.snowmobiles.size) == (2, 4)
+  var plan = radar_trip()
+  plan.people.truncate(2)
+  plan.snowmobiles[blue].sled.food_kg = 0.8
+  for name in ["Green", "Yellow"] {
+    plan.snowmobiles.push(Snowmobile { ..plan.snowmobiles[blue], name })
+  }
+
+  // Without Red, the list has the food to shelter on leg 2, and a third driver to go on from leg 3.
+  case = Case { policy: camp_policy(), plan, now: at("08:00") }
+  expect case.review().trip.examine(:loss(2, red)).best_response().action == :go_on
+
+  // There's nobody else to train, and that food leaves it just short of sheltering on leg 3.
+  afterward = case.with_what_is_missing().review().trip.examine(:loss(2, red)).best_response()
+  expect afterward.action == :shelter and not afterward.works()
   expect case.is_mended_but_for_gaps()
 }
 

@@ -7,6 +7,10 @@ import ./review { Review }
 pub const policy_json: [u8] = embed "../examples/policy.json"
 pub const plan_json: [u8] = embed "../examples/radar-trip.json"
 
+// The positions of the plan's two snowmobiles.
+pub const red = 0
+pub const blue = 1
+
 pub fn camp_policy() -> Policy {
   Policy.from_json(policy_json) catch e { panic("{e}") }
 }

@@ -2,7 +2,7 @@ import ./amount { Resource }
 import ./finding { Action }
 import ./generated { Case }
 import ./plan { Leg, Sled }
-import ./samples { at, camp_policy, radar_trip }
+import ./samples { at, blue, camp_policy, radar_trip, red }
 
 fn examine(plan: Plan, scenario: Scenario) -> Finding {
   Trip(camp_policy(), plan, at("08:00")).examine(scenario)
@@ -20,9 +20,6 @@ fn Plan.end_forecast(edit self, leg: Size, until: Moment) {
   edit forecast = @route[leg].forecast else panic("each leg of the sample has a forecast")
   forecast.valid_until = until
 }
-
-const red = 0
-const blue = 1
 
 test "the sample plan passes every scenario" {
   trip = Trip(camp_policy(), radar_trip(), at("08:00"))
