@@ -1,7 +1,8 @@
 // Generates a policy, a plan and a time of review from a seed.
 //
 // Every number is drawn from a few that lie at or near each other's limits, so that scenarios pass
-// and fail for many different reasons.
+// and fail for many different reasons. No test relies on what a particular seed gives, so a plan
+// that's worth keeping has to be written out.
 import random { Rng }
 import time
 import ./amount
@@ -9,7 +10,7 @@ import ./plan { Forecast, Leg, Person, Plan, Sled, Snowmobile, Training }
 import ./policy { Policy, Reserves, WeatherLimits }
 import ./review { Review }
 import ./samples { at }
-import ./schedule { Schedule, Window }
+import ./schedule { Window }
 import ./units { Tenths, Thousandths }
 import ./weather
 
@@ -23,41 +24,16 @@ pub fn Case.new(seed: u64) -> Case {
   departure = at("00:00") + pick(edit rng, [0, 231]) * 24h + pick(edit rng, [10, 0, 20, 22]) * 1h
   now = departure + pick(edit rng, [-7200, 0, -1, 1, 5400, -5 * 3600]) * 1s
 
-  var route = List<Leg>(), clock = max(departure, now)
-  for n in reverse 0..1 + rng.below(4) {
-    var leg = any_leg(edit rng, if n == 0 { "Camp" } else { "W{n}" })
-    if n == 0 { leg.stop_minutes = 0 }
-    until = clock + (leg.drive_minutes + leg.stop_minutes) * 1m
-    if rng.below(30) > 0 {
-      oldest = max(departure, now) - policy.weather.max_forecast_age_hours * 1h
-      leg.forecast = any_forecast(edit rng, policy.weather, oldest, now, clock, until)
-    }
-
-    route.push(leg)
-    clock = until
-  }
+  leaves = max(departure, now)
+  route = any_route(edit rng, policy.weather, leaves, now)
+  due_back = leaves + route.sum(leg => leg.drive_minutes + leg.stop_minutes) * 1m
 
   var people = List<Person>(), snowmobiles = List<Snowmobile>()
-  for n in 0..pick(edit rng, [3, 1, 2, 4]) { people.push(any_person(edit rng, "P{n}", clock)) }
+  for n in 0..pick(edit rng, [3, 1, 2, 4]) { people.push(any_person(edit rng, "P{n}", due_back)) }
   for n in 0..pick(edit rng, [2, 1, 3, 3, 4]) { snowmobiles.push(any_snowmobile(edit rng, "S{n}")) }
 
-  // Some routes call at camp on the way.
-  for edit leg in route {
-    if rng.below(4) == 0 { leg.to = "Camp" }
-  }
-
-  // Some legs have several forecasts. These are drawn last, since other tests rely on what some
-  // seeds give before this.
-  plan = Plan { camp: "Camp", departure, people, snowmobiles, route }
-  for n, stage in Schedule(plan, now).stages {
-    if route[n].forecast is some(forecast) and rng.below(2) == 0 {
-      forecasts = any_periods(edit rng, policy.weather, forecast, stage.window)
-      route[n] = Leg { ..route[n], forecast: none, forecasts }
-    }
-  }
-
-  due_back = Schedule(plan, now).last_stage().window.until
-  Case { policy, plan: Plan { ..plan, route, back_by: any_back_by(edit rng, due_back) }, now }
+  back_by = any_back_by(edit rng, due_back)
+  Case { policy, plan: Plan { camp: "Camp", departure, back_by, people, snowmobiles, route }, now }
 }
 
 pub fn Case.review(self) -> Review { Review(@policy, @plan, @now) }
@@ -147,32 +123,55 @@ fn any_snowmobile(edit rng: Rng, name: Str) -> Snowmobile {
     sled: Sled {
       loaded_kg: max_tow_kg - Thousandths.units(margin(edit rng, 50_000)),
       fuel_litres: pick_quantity(edit rng, [10_000, 0, 2500, 30_000]),
-      food_kg: pick_quantity(edit rng, [6000, 0, 2400, 5000]),
-      stove_litres: pick_quantity(edit rng, [2000, 0, 750, 1600]),
-      stoves: pick(edit rng, [1, 0]),
-      berths: pick(edit rng, [3, 0, 2]),
+      food_kg: pick_quantity(edit rng, [6000, 0, 2400, 5000, 12_000]),
+      stove_litres: pick_quantity(edit rng, [2000, 0, 750, 1600, 4000]),
+      stoves: pick(edit rng, [1, 0, 2]),
+      berths: pick(edit rng, [3, 0, 2, 4]),
     },
   }
 }
 
-fn any_leg(edit rng: Rng, to: Str) -> Leg {
-  Leg {
-    to,
-    km: pick_quantity(edit rng, [20_000, 2, 7777, 45_000]),
-    drive_minutes: pick(edit rng, [60, 2, 120]),
-    stop_minutes: pick(edit rng, [60, 0, 7]),
-    skills: any_skill_counts(edit rng),
+// Some routes call at camp on the way. A few legs have no forecast, and half of the rest have
+// several.
+fn any_route(edit rng: Rng, limits: WeatherLimits, leaves: Moment, now: Moment) -> List<Leg> {
+  oldest = leaves - limits.max_forecast_age_hours * 1h
+  var route = List<Leg>(), from = leaves
+  for legs_to_go in reverse 0..1 + rng.below(4) {
+    ends_at_camp = legs_to_go == 0 or rng.below(4) == 0
+    var leg = Leg {
+      to: if ends_at_camp { "Camp" } else { "W{legs_to_go}" },
+      km: pick_quantity(edit rng, [20_000, 2, 7777, 45_000]),
+      drive_minutes: pick(edit rng, [60, 2, 120]),
+      stop_minutes: if legs_to_go == 0 { 0 } else { pick(edit rng, [60, 0, 7]) },
+      skills: any_skill_counts(edit rng),
+    }
+
+    arrives = from + leg.drive_minutes * 1m
+    moves_on = arrives + leg.stop_minutes * 1m
+    on_leg = Window { from, until: if ends_at_camp { arrives } else { moves_on } }
+    if rng.below(30) > 0 {
+      forecast = any_forecast(edit rng, limits, oldest, now, on_leg)
+      if rng.below(2) == 0 {
+        leg.forecast = forecast
+      } else {
+        leg.forecasts = any_periods(edit rng, limits, forecast, on_leg)
+      }
+    }
+
+    route.push(leg)
+    from = moves_on
   }
+
+  route
 }
 
-// A current forecast is issued from `oldest` to `now`, and the party is on the leg `from` `until`.
+// A current forecast is issued from `oldest` to `now`.
 fn any_forecast(
   edit rng: Rng,
   limits: WeatherLimits,
   oldest: Moment,
   now: Moment,
-  from: Moment,
-  until: Moment,
+  on_leg: Window,
 ) -> Forecast {
   Forecast {
     issued: if rng.below(2) == 0 {
@@ -180,8 +179,8 @@ fn any_forecast(
     } else {
       now - margin(edit rng, 3600) * 1s
     },
-    valid_from: from - margin(edit rng, 4 * 3600) * 1s,
-    valid_until: until + margin(edit rng, pick(edit rng, [24, 1, 3, 4]) * 3600) * 1s,
+    valid_from: on_leg.from - margin(edit rng, 4 * 3600) * 1s,
+    valid_until: on_leg.until + margin(edit rng, pick(edit rng, [24, 1, 3, 4]) * 3600) * 1s,
     wind_m_s: limits.max_wind_m_s - Thousandths.units(margin(edit rng, 5000)),
     visibility_km: limits.min_visibility_km + Thousandths.units(margin(edit rng, 5000)),
     temperature_c: limits.min_temperature_c + Tenths.units(margin(edit rng, 100)),
@@ -227,8 +226,9 @@ fn any_periods(
 
 fn first_cases(count: Size = 300) -> List<Case> { List.filled_by(count, seed => Case(u64(seed))) }
 
+// It takes this many for the share not to depend on the luck of the seeds.
 test "the generated plans both pass and fail" {
-  expect 15 <= first_cases().count(case => case.review().meets_policy()) <= 285
+  expect 100 <= first_cases(2000).count(case => case.review().meets_policy()) <= 1900
 }
 
 test "the generated plans meet every hazard, and run short of every kind of thing" {
@@ -241,6 +241,14 @@ test "the generated plans meet every hazard, and run short of every kind of thin
   expect [amount.Resource.seats, :drivers, :fuel, :berths, :stoves, :food, :stove_fuel].all(
     resource => short.has(resource)
   )
+}
+
+test "some generated legs stop at camp, and some have one forecast, several or none" {
+  legs = first_cases().flat_map(case => case.plan.route)
+  expect legs.any(leg => leg.to == "Camp" and leg.stop_minutes > 0)
+  expect legs.any(leg => leg.forecast is not none)
+  expect legs.any(leg => leg.all_forecasts().size > 1)
+  expect legs.any(leg => leg.all_forecasts().is_empty())
 }
 
 test "some generated plans fail only because training expires" {
