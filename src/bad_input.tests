@@ -1,6 +1,8 @@
 // Helpers for tests that offer a plan which may break the rules of its types.
 import json { Json }
-import ./plan { Forecast }
+import sim
+import tasks
+import ./plan { Forecast, Plan }
 import ./samples { radar_trip }
 import ./units { Celsius, Quantity }
 
@@ -36,4 +38,11 @@ pub fn plan_json_with(forecast: UncheckedForecast, leg: Size, is_listed: Bool) -
 
   to = "\"to\":\"{plan.route[leg].to}\""
   json.encode(plan).replace(to, "{to},{field}")
+}
+
+// Whether a caller gets the plan that it builds, and isn't stopped on the way.
+pub fn can_build(build: concurrent fn() -> Plan) -> Bool {
+  sim.allow_panics(1)
+  _ = tasks.isolated(() => build()) catch _ { return false }
+  true
 }
