@@ -4,6 +4,7 @@ import ./amount { Amount, Resource }
 import ./figures
 import ./finding { Finding, Response }
 import ./fuel { exact_top_up }
+import ./party_gap { has_too_few_people }
 import ./plan { Snowmobile }
 import ./review { Review }
 import ./rules { is_open, is_passed, survivors, trained }
@@ -245,5 +246,8 @@ pub proof fn a_gap_fails_the_plan(review: Review) {
     } by {
       prove rules.is_part_of(trip, :leg(leg)) and is_passed(trip, :leg(leg))
     }
+
+    // Without this step, the search takes much longer.
+    prove not has_too_few_people(trip)
   }
 }

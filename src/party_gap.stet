@@ -35,7 +35,7 @@ pub fn party_gaps_in(trip: Trip) -> List<PartyGap> {
 }
 
 // Whether it would be short of drivers or of some skill, even if everyone were trained in all.
-fn has_too_few_people(trip: Trip) -> Bool {
+pub fn has_too_few_people(trip: Trip) -> Bool {
   people = trip.plan.people.size
   people < trip.plan.snowmobiles.size
     or trip.policy.party_skills.any((_, need) => people < need)

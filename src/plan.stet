@@ -1,9 +1,13 @@
 // One field party's travel plan: who goes, on what, where to and in what weather.
+//
+// The fields below are those of a plan's file. One with `=` after it can be left out, and then has
+// that value. A time is written as "2027-05-14T10:00:00Z", and a date as "2027-05-14".
 import json { Json }
 import time
 import ./names { are_distinct }
 import ./units { Celsius, Consumption, Count, Name, PositiveCount, PositiveQuantity, Quantity }
 import ./units { SkillCounts }
+import ./weight { grams_of_food_and_fuel }
 
 pub data Plan {
   camp: Name,  // Where the route starts and ends.
@@ -33,10 +37,6 @@ pub data Person { name: Name, training: List<Training> = [] }
 // Training with no date doesn't expire.
 pub data Training { skill: Name, valid_through: time.Date? = none }
 
-pub fn Person.is_trained(self, skill: Str, on: time.Date) -> Bool {
-  @training.any(course => course.skill == skill and on <= (course.valid_through else on))
-}
-
 pub data Snowmobile {
   name: Name,
   seats: PositiveCount,            // This includes the driver's.
@@ -47,23 +47,12 @@ pub data Snowmobile {
 }
 
 pub data Sled {
-  loaded_kg: Quantity,
-  fuel_litres: Quantity = 0,
+  loaded_kg: Quantity,        // The sled itself and all that's on it.
+  fuel_litres: Quantity = 0,  // In cans, which any snowmobile can use.
   food_kg: Quantity = 0,
   stove_litres: Quantity = 0,
   stoves: Count = 0,
   berths: Count = 0,  // A berth is a place in a tent, with a sleeping bag.
-}
-
-// These are the lightest that each can be, so that no sled is taken to weigh more than it does.
-const petrol_grams_per_litre = 700
-const stove_fuel_grams_per_litre = 500  // That's propane.
-
-// Returns the weight that's given, or that of its food and fuel if they alone weigh more.
-pub fn Sled.grams(self) -> Size {
-  fuel_milligrams =
-    @fuel_litres.units * petrol_grams_per_litre + @stove_litres.units * stove_fuel_grams_per_litre
-  max(@loaded_kg.units, @food_kg.units + fuel_milligrams.ceil_div(1000))
 }
 
 // The drive to a waypoint, and the stop there.
@@ -71,15 +60,11 @@ pub data Leg {
   to: Name,
   km: PositiveQuantity,
   drive_minutes: PositiveCount,
-  stop_minutes: Count = 0,  // A stop at camp only puts off the next leg. The last leg has none.
-  skills: SkillCounts = Map(),
+  stop_minutes: Count = 0,      // A stop at camp only puts off the next leg. The last leg has none.
+  skills: SkillCounts = Map(),  // How many people this leg needs to be trained in each skill.
   forecast: Forecast? = none,
   forecasts: List<Forecast>? = none,  // Periods and their updates, in any order.
 } where forecast is none or forecasts is none, "can't have both forecast and forecasts"
-
-pub fn Leg.all_forecasts(self) -> List<Forecast> {
-  if @forecast is some(only) { [only] } else { @forecasts else [] }
-}
 
 // The worst weather that's expected on a leg between two times.
 pub data Forecast {
@@ -93,7 +78,20 @@ pub data Forecast {
   where valid_from < valid_until, "valid_until has to be after valid_from",
     issued < valid_until, "valid_until has to be after issued"
 
+// The rest of this file is for programmers.
+
 pub Plan is Json
 
 // Reads a plan from JSON. An unknown field is refused, since it may be a misspelled requirement.
 pub fn Plan.from_json(source: [u8]) -> Plan fails json.Error { json.decode_strict<Plan>(source) }
+
+pub fn Person.is_trained(self, skill: Str, on: time.Date) -> Bool {
+  @training.any(course => course.skill == skill and on <= (course.valid_through else on))
+}
+
+// Returns the weight that's given, or that of its food and fuel if they alone weigh more.
+pub fn Sled.grams(self) -> Size { max(@loaded_kg.units, grams_of_food_and_fuel(self)) }
+
+pub fn Leg.all_forecasts(self) -> List<Forecast> {
+  if @forecast is some(only) { [only] } else { @forecasts else [] }
+}
