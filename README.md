@@ -1,7 +1,11 @@
 # Ice Camp Departure Review
 
-Tests a field party's travel plan against the camp's rules, by asking whether it could shelter or
-return after a breakdown on each leg. It's a Stet library, with a small command that drives it.
+This program helps the manager of an ice camp decide whether a field party may leave on a day trip.
+She gives it the camp's policy and the party's travel plan, and it asks whether the party could shelter
+or return after a breakdown on each leg. It reports whether the plan meets policy, where it's weakest
+and what's missing. It's a Stet library, with a small command that drives it.
+
+A plan passes only if all of these scenarios do.
 
 | Scenario | To pass, the party needs |
 |-|-|
@@ -12,21 +16,10 @@ return after a breakdown on each leg. It's a Stet library, with a small command 
 
 Sheltering takes a berth each, a stove, food and stove fuel. [NOTES.md](NOTES.md) has the finer rules.
 
-## Before you rely on a pass
+## Review a plan
 
-- The review is for day trips. A longer one is judged on the forecasts that it left with.
-- Pouring more into a tank than it needs puts fuel at risk that the review counts on, since it's lost
-  with that snowmobile.
-- Tents, stoves and the sled itself aren't weighed. It's up to you to include them in `loaded_kg`.
-- Two people, or two snowmobiles, are refused if their names match but for case, spaces, punctuation
-  and characters that aren't shown, with I, i, İ and ı as one letter. Any other spelling makes a
-  different name, even an accent or a look-alike letter from another alphabet. So someone who's listed
-  as both `René` and `Rene` is counted twice.
-- Apart from [what's checked](#whats-checked-at-run-time), dates and figures are taken as typed. So an
-  update that's issued with yesterday's date is overruled, and a `back_by` that's dated tomorrow or a
-  lost minus sign goes unnoticed.
-
-## Run it
+Run these from the project's top folder. They build the command, and review a trip to a radar as if it
+were 08:00 on the day. Without `--at`, the review is as of now.
 
     stet build
     tmp/main examples/policy.json examples/radar-trip.json --at 2027-05-14T08:00:00Z
@@ -43,58 +36,39 @@ Weakest point:
     least to spare: stove fuel (has 2 L, needs 1.75 L), 114% of the need
 ```
 
-If a plan fails, the report goes on to list what's missing, as in `food: 0.1 kg more, not on Red or
-its sled`, and each scenario that failed. It says so if the list won't be enough, because the party
-needs a second snowmobile or more people or is late, and asks for another review if the list adds
-weight. `--all` lists the scenarios that passed too. Without `--at`, the review is as of now. The exit
-code is 0 for a pass, 1 for a fail, 2 for input that can't be used and 3 if the report couldn't be
-written.
+The exit code is 0 for a pass, 1 for a fail, 2 for input that can't be used and 3 if the report couldn't
+be written. Add `--all` to list every scenario, including those that pass.
 
-Missing fuel is counted in cans, which any snowmobile can use, as in `fuel: 1 L more in cans`. Filling
-a tank may take less, but only helps the snowmobile that it's on.
+If a plan fails, the report lists what's missing, as in `food: 0.1 kg more, not on Red or its sled`, and
+then each scenario that failed. Missing fuel is counted in cans, which any snowmobile can use. Filling a
+tank may take less, but only helps the snowmobile that it's on. The report asks for another review if
+the list adds weight, or if the party needs a second snowmobile or more people or is late, since no list
+would be enough for those.
 
-To write your own files, copy those in [examples/](examples), which use every field but `back_by`.
-[src/policy.stet](src/policy.stet) and [src/plan.stet](src/plan.stet) explain the fields, and show
-which can be left out.
+Here is the same trip with a `back_by` of 17:30. It has nothing missing, but it's late.
 
-The last leg ends on reaching camp, so `stop_minutes` of more than 0 there is bad input. Give any work
-on the way its own waypoint.
+    tmp/main examples/policy.json examples/late-return.json --at 2027-05-14T08:00:00Z
 
-## Forecasts period by period
+```text
+FAIL: the plan breaks camp policy in 1 of 13 scenarios.
+Leaves 2027-05-14 10:00 UTC, due back 2027-05-14 18:00 UTC.
 
-In place of `forecast`, a leg can give `forecasts`, a list of them in any order. At each moment, the
-one issued last rules, for better or worse, so an update is just added to the list. Any hole in the
-party's time on the leg closes it. In [examples/afternoon-gale.json](examples/afternoon-gale.json),
-leg 2 has three periods, with a gale from 14:00 to 16:00:
+Weakest point:
+  Ordinary trip: FAILS
+    travel as planned: no; due back 30 minutes late
 
-```json
-"forecasts": [
-  {
-    "issued": "2027-05-14T06:00:00Z",
-    "valid_from": "2027-05-14T06:00:00Z", "valid_until": "2027-05-14T14:00:00Z",
-    "wind_m_s": 6, "visibility_km": 10, "temperature_c": -22
-  },
-  {
-    "issued": "2027-05-14T06:00:00Z",
-    "valid_from": "2027-05-14T14:00:00Z", "valid_until": "2027-05-14T16:00:00Z",
-    "wind_m_s": 15, "visibility_km": 10, "temperature_c": -22
-  },
-  {
-    "issued": "2027-05-14T06:00:00Z",
-    "valid_from": "2027-05-14T16:00:00Z", "valid_until": "2027-05-15T00:00:00Z",
-    "wind_m_s": 6, "visibility_km": 10, "temperature_c": -22
-  }
-]
+Review the plan again once it has:
+  the party due back by 2027-05-14 17:30 UTC
+
+Failed scenarios:
+  Ordinary trip: FAILS
+    travel as planned: no; due back 30 minutes late
 ```
 
-A forecast whose `valid_until` isn't after both its `valid_from` and its `issued` is bad input, alone
-or in a list. The message says where it is, counting from 0, so `route[1].forecasts[1]` is leg 2's
-second forecast.
-
-## When to leave
-
-`--departures HOURS` tries the plan as leaving at each whole UTC minute, from the time of the review
-to HOURS later. HOURS is a whole number from 1 to 72.
+To find when a party could leave, add `--departures HOURS`, with a whole number from 1 to 72. That tries
+the plan as leaving at each whole UTC minute, from the time of the review to HOURS later, and leaves
+any `back_by` where it is. In this plan, leg 2 has a gale from 14:00 to 16:00, and the report begins as
+shown.
 
     tmp/main examples/policy.json examples/afternoon-gale.json --at 2027-05-14T08:00:00Z --departures 24
 
@@ -111,47 +85,47 @@ Departures that pass:
       travel as planned: no; people trained in first aid (has 1, needs 2)
 ```
 
-The rest of the report follows. It and the exit code are still for the departure that was planned. If
-no minute passes, the report says whether the forecasts allow any, by leaving every leg of the
-ordinary trip open.
+The rest of the report and the exit code are still for the departure that was planned. If no minute
+passes, the report says whether the forecasts allow any, by leaving every leg of the ordinary trip open.
 
-## When to be back
+## Write a policy and a plan
 
-A plan may give `back_by`, a time in the same form as `departure`, such as the end of the radio watch.
-If it's left out or `null`, there's no limit.
+Start by copying the files in [examples/](examples), which between them use every field.
+[src/policy.stet](src/policy.stet) and [src/plan.stet](src/plan.stet) explain the fields, and show
+which can be left out.
 
-```json
-"departure": "2027-05-14T10:00:00Z",
-"back_by": "2027-05-14T20:00:00Z",
-```
+The route's last leg ends on reaching camp, so a `stop_minutes` of more than 0 there is refused. Give
+any work on the way its own waypoint.
 
-The ordinary trip fails if the party is due back after it, even by a second, and is then always the
-weakest point. The minutes are rounded up. They aren't listed as missing, and the report says:
+A leg gives either one `forecast` or a list of `forecasts` in any order, as leg 2 does in
+[examples/afternoon-gale.json](examples/afternoon-gale.json). At each moment, the one issued last rules,
+for better or worse, so you just add an update to the list. The leg is closed if the forecasts leave
+any hole in the party's time on it. A forecast is refused unless its `valid_until` is after both its
+`valid_from` and its `issued`. The message says where it is, counting from 0, so
+`route[1].forecasts[1]` is leg 2's second forecast.
 
-```text
-That won't be enough. Review the plan again once it has:
-  the party due back by 2027-05-14 20:00 UTC
-```
+A plan may give a `back_by`, such as the end of the radio watch. If that's left out or `null`, there's
+no limit. The ordinary trip fails if the party is due back after it, even by a second. A return after a
+loss isn't held to it, since a party in trouble comes home when it can.
 
-The first sentence is left out if nothing is missing. A return after a loss isn't held to `back_by`,
-since a party in trouble comes home when it can.
+## Before you rely on a pass
 
-`--departures` keeps `back_by` fixed while it moves the departure. With those two fields, the radar
-trip's report begins:
+- The review is for day trips. A longer one is judged on the forecasts that it left with.
+- Pouring more into a tank than it needs puts fuel at risk that the review counts on, since it's lost
+  with that snowmobile.
+- Tents, stoves and the sled itself aren't weighed. It's up to you to include them in `loaded_kg`.
+- Two people, or two snowmobiles, are refused if their names match but for case, spaces, punctuation
+  and characters that aren't shown, with I, i, İ and ı as one letter. Any other spelling makes a
+  different name, even an accent or a look-alike letter from another alphabet. So someone who's listed
+  as both `René` and `Rene` is counted twice.
+- Apart from [what's checked](#whats-checked-at-run-time), dates and figures are taken as typed. So an
+  update that's issued with yesterday's date is overruled, and a `back_by` that's dated tomorrow or a
+  lost minus sign goes unnoticed.
 
-```text
-PASS: the plan meets camp policy in all 13 scenarios.
-Leaves 2027-05-14 10:00 UTC, due back 2027-05-14 18:00 UTC.
+## Call it from another project
 
-Departures that pass:
-  2027-05-14 08:00 UTC to 2027-05-14 12:00 UTC. A minute later:
-    Ordinary trip: FAILS
-      travel as planned: no; due back 1 minute late
-```
-
-## Call it
-
-Add it to your project with `stet add FOLDER camp/departure_review`, where FOLDER is this one.
+Add the library to your project with `stet add FOLDER camp/departure_review`, where FOLDER is this one.
+It reads no files and no clock, so you pass it the two files' contents and the time.
 
 ```stet
 import camp/departure_review { Plan, Policy, Review, scenario_title, shortfall_line }
@@ -164,16 +138,12 @@ pub fn advise(policy_json: [u8], plan_json: [u8], now: Moment) {
 }
 ```
 
-`scenario_title`, `shortfall_line` and `resource_name(shortfall.resource)` give the report's own words,
-with no indent or line ending, and with any control characters in names replaced.
-`review.party_gaps()` says why the list won't be enough. It's empty unless the party needs a second
-snowmobile or more people, or is late. `gap_line(review, gap)` gives the report's words for each, which
-for a late plan have the time that `gap.description` lacks.
-`review.findings` has every scenario's figures, and `departure_review.render(review)` gives the
-report. [departure_review.stet](departure_review.stet) lists the other types. The library
-reads no files and no clock.
+`review.findings` has every scenario's figures. For any finding, `finding.best_response().minutes_late`
+is the number in `due back 30 minutes late`, or 0 if it isn't late. `review.party_gaps()` says why the
+list of what's missing won't be enough, and is empty unless the party needs a second snowmobile or more
+people, or is late.
 
-To find when the party could leave, search from a review:
+To find when the party could leave, search from a review.
 
 ```stet
 import camp/departure_review { Departures, Review, scenario_title }
@@ -190,18 +160,19 @@ pub fn say_when(review: Review) {
 }
 ```
 
-`departure_review.render_with_departures(found)` gives the command's text. Like `render`, it takes
-`lists_all: true` for `--all`.
-
-For any finding, such as `review.weakest()` or a window's `a_minute_later`,
-`finding.best_response().minutes_late` is the number in `due back 30 minutes late`, or 0 if it isn't late.
+`departure_review.render(review)` and `departure_review.render_with_departures(found)` give the
+command's reports, and take `lists_all: true` for `--all`. `scenario_title`, `shortfall_line`,
+`resource_name` and `gap_line` give parts of a report in its own words, with no indent or line ending,
+and with any control characters in names replaced. A late plan's `gap_line(review, gap)` has the time,
+which `gap.description` lacks. [departure_review.stet](departure_review.stet) lists all that you can
+import.
 
 ## What's proved
 
 These hold for every review that finishes. [src/rules.stet](src/rules.stet) says what passing means,
-and [src/harms/](src/harms) says, separately, what must never happen to a party.
+and the files in [src/harms/](src/harms) say, separately, what must never happen to a party.
 
-Passing:
+These are proved of each verdict:
 
 - A plan meets policy exactly when every scenario in the table at the top passes, and none is skipped.
 - No trip or return passes without a seat for each person on the snowmobiles that are left, and the
@@ -215,7 +186,7 @@ Passing:
 - No plan passes, and no departure is offered, that has the party due back after its `back_by`.
   `back_by` never fails a trip that's back in time, and isn't applied after a loss or in a storm.
 
-Weather:
+These are proved of the weather:
 
 - A plan doesn't pass if any leg lacks a current forecast, and nor does a return over such a leg.
   Current means issued by the time of the review, and not too old at departure.
@@ -224,14 +195,14 @@ Weather:
   closed leg. For turning back, that time runs from first setting out on the leg until back across it.
 - The order of a leg's forecasts never decides whether it's open.
 
-When to leave ([src/departures.stet](src/departures.stet)):
+These are proved of the search for departures, in [src/departures.stet](src/departures.stet):
 
 - Each whole minute of the search is offered exactly when the plan, changed only to leave then, passes
   its review. No time outside the search is offered.
 - The forecasts are said to allow a departure exactly when leaving at one of those minutes has every
   leg of the ordinary trip open.
 
-The figures and the weakest point:
+These are proved of the figures and the weakest point:
 
 - Each figure for what the party has and needs is right ([src/figures.stet](src/figures.stet)), except
   for how much fuel it has beyond its need, and a sled's exact weight, which are only tested.
@@ -241,7 +212,7 @@ The figures and the weakest point:
 - The weakest point fails exactly when the plan does.
 - A late ordinary trip is always the weakest point, and its minutes are right, rounded up.
 
-What's missing:
+These are proved of the list of what's missing:
 
 - The list takes each scenario's way out that's nearest to working, and gives the most that any of
   those lacks of each thing. It does so separately for each snowmobile that could be lost.
@@ -261,26 +232,30 @@ calendar as given.
 
 ## What's only tested
 
-- How much fuel is to spare, which can decide the weakest point.
-- That a sled is never taken to weigh more than its given weight or its food and fuel.
-- That a return is only short of fuel if some order of opening the cans would leave it dry.
-- Which way out is nearest, of those that have their seats and that the weather allows, and so that no
-  amount on the list is more than some scenario needs.
-- That the list can be added to the plan whenever the report doesn't ask for another review.
-- Which leg and hazards are named when the weather blocks a way, and the order of the scenarios.
-- That the order of the forecasts doesn't change which hazards are named.
-- That windows come earliest first and are never split, and what's said to fail a minute later.
-- That a `back_by` which is met changes nothing in the report, and that one which is missed changes
-  nothing under `Missing:` or in another scenario's lines.
-- That a party which can cope with a loss at the end of a leg can cope partway along it.
-- Which names count as the same, so that someone who's listed twice is refused.
-- Reading the files, the report's words and printed figures, and the exit codes.
-- That the library gives the same words as the command, with or without `--all` and `--departures`.
+Tests check each of these, but no proof does:
 
-Generated policies, plans and times of review are compared with a plain model, figure by figure, and
-are reviewed again with what's missing added. A plan of 300 legs, 50 snowmobiles and 200 people is
-run through the built command. So is a search of 72 hours for 6 snowmobiles on 20 legs with 24
-forecasts each, which has to take under 10 seconds.
+- The figure for spare fuel is right. It can decide the weakest point.
+- A sled is never taken to weigh more than its given weight or its food and fuel.
+- A return is only short of fuel if some order of opening the cans would leave it dry.
+- The right way out is taken as nearest, of those that have their seats and that the weather allows, and
+  so no amount on the list is more than some scenario needs.
+- The list can be added to the plan whenever the report doesn't ask for another review.
+- The right leg and hazards are named when the weather blocks a way, in whatever order the forecasts are.
+- The scenarios come in the right order. Windows come earliest first and are never split, and each names
+  what fails a minute later.
+- A `back_by` that's met changes nothing in the report, and one that's missed changes nothing under
+  `Missing:` or in another scenario's lines.
+- A party that can cope with a loss at the end of a leg can cope partway along it.
+- The right names count as the same, so that someone who's listed twice is refused.
+- The files are read correctly, and the report's words, its printed figures and the exit codes are right.
+- The library gives the same words as the command, with or without `--all` and `--departures`.
+
+Generated policies, plans and times of review are compared with the plain models in
+[src/model/](src/model), figure by figure, and are reviewed again with what's missing added. A plan of
+300 legs, 50 snowmobiles and 200 people is run through the built command. So is a search of 72 hours
+for 6 snowmobiles on 20 legs with 24 forecasts each, which has to take under 10 seconds.
+
+Run `stet prove` to check the proofs, and `stet test --scripts` to run the tests.
 
 ## What's checked at run time
 

@@ -6,6 +6,7 @@ import time
 const policy_json: [u8] = embed "../examples/policy.json"
 const plan_json: [u8] = embed "../examples/radar-trip.json"
 const gale_json: [u8] = embed "../examples/afternoon-gale.json"
+const late_json: [u8] = embed "../examples/late-return.json"
 const readme: [u8] = embed "../README.md"
 
 fn review_of(plan: Plan) -> Review {
@@ -100,7 +101,22 @@ test "another project can get the minutes by which the party would be late" {
   expect failures.map(each => each.best_response().minutes_late) == [1]
 
   text = departure_review.render_with_departures(found)
-  expect readme.contains("```text\n{text.cut_text("\nWeakest point:").0}```")
+  expect text.starts_with("""
+    PASS: the plan meets camp policy in all 13 scenarios.
+    Leaves 2027-05-14 10:00 UTC, due back 2027-05-14 18:00 UTC.
+
+    Departures that pass:
+      2027-05-14 08:00 UTC to 2027-05-14 12:00 UTC. A minute later:
+        Ordinary trip: FAILS
+          travel as planned: no; due back 1 minute late
+
+    Weakest point:
+    """)
+}
+
+test "another project gets the late plan's report in README.md" {
+  text = departure_review.render(review_of(Plan.from_json(late_json)))
+  expect readme.contains("```text\n{text}```")
 }
 
 test "another project is told that a late plan's list won't be enough" {
