@@ -1,5 +1,5 @@
-// Proves rule 7 of NOTES.md: a plan that's given what its review reports missing passes, but for
-// the weather, or else the review says what more it needs.
+// Proves that the list is enough, as rule 7 of NOTES.md asks: a plan that's given what its review
+// reports missing passes, but for the weather, or else the review says what more it needs.
 import ./amount { Amount, Resource }
 import ./figures
 import ./finding { Finding, Response }

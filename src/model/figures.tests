@@ -161,7 +161,7 @@ test "the weakest point agrees with the model" (seed: u64) {
     == scenarios_of(model).min_by(each => model.responses(each).map(model_share).max() else 0.0)
 }
 
-// Narrows the responses down by one rule of NOTES.md after another.
+// Narrows the responses down by each step of the rule in NOTES.md on the nearest way out.
 fn model_nearest(responses: [Response]) -> Response? {
   open = responses.filter(each => each.obstacle is none or responses.size == 1)
   seated = open.filter(
